@@ -1,0 +1,39 @@
+fn split(rows: Str, bytes: Size) -> List<Batch> {
+  mixes = read("kind,percent,lifetime\n{rows}")
+  mix = mixes.get("a") else panic("the test gives kind a")
+  mix.split(bytes)
+}
+
+fn mistake(rows: Str) -> Text {
+  _ = read("kind,percent,lifetime\n{rows}") catch e { return e.message }
+  panic("the file was accepted")
+}
+
+test "bytes are divided among a kind's lifetimes" {
+  expect split("a,90,20ms\nb,100,1s\na, 9.5 ,1m30s\na,0.5,forever\na,0,1s\n", 1000) == [
+    Batch { bytes: 900, lifetime: :steps(20) },
+    Batch { bytes: 95, lifetime: :steps(90_000) },
+    Batch { bytes: 5, lifetime: :forever },
+  ]
+}
+
+test "each share is within a byte or two of its percent" (bytes: u32) {
+  batches = split("a,33.3333,1ms\na,0.0001,2ms\na,66.6666,3ms\n", bytes)
+  expect batches.sum(batch => batch.bytes) == bytes
+  for at, units in [333_333, 1, 666_666] {
+    expect (batches[at].bytes * 1_000_000 - Int(bytes) * units).abs() < 2_000_000
+  }
+}
+
+test "a lifetime is rounded up to at least one step" {
+  expect parse_lifetime(each("0", "1ns", "1ms")) == :steps(1)
+  expect parse_lifetime("1001us") == :steps(2)
+}
+
+test "a mistake is reported with its place" {
+  expect mistake("a,60,1s\na,39.5,2s\n") == `the percents of "a" add up to 99.5, and not 100`
+  expect mistake("a,100,{each("-1ms", "5", "soon")}\n")
+    == "line 2: lifetime: must be forever or a time such as 20ms"
+  expect mistake("a,101,1s\na,-1,1s\n") == "line 2: percent: must be from 0 to 100"
+  expect mistake("a,100\n") == "line 2: a row has a different number of cells than the header"
+}
