@@ -1,0 +1,65 @@
+// What the program allocates, and when, read from a CSV trace.
+import csv
+import time
+import ./lifetimes { BadInput, Batch, Mix }
+import ./population { StepCount }
+import ./units { ByteSize }
+
+// One row of the trace: a stretch of the program's running time, in which it allocates evenly.
+pub data Phase { steps: StepCount, batches: List<Batch> }
+
+pub fn Phase.bytes(self) -> Size { @batches.sum(batch => batch.bytes) }
+
+pub type Workload {
+  pub readonly phases: List<Phase> = [],
+  pub readonly steps: Size = 0,
+  pub readonly bytes: Size = 0,
+}
+  claim @steps == @phases.sum(phase => phase.steps)
+  claim @bytes == @phases.sum(phase => phase.batches.sum(batch => batch.bytes))
+
+data Row { duration: Text, bytes: ByteSize, kind: Text }
+Row is csv.Csv
+
+pub fn read(text: Str, mixes: Map<Text, Mix>) -> Workload {
+  var workload = Workload {}
+  lifetimes.each_row<Row>(text, (line, row) => {
+    workload.add_row(row, mixes) catch e { fail BadInput { message: "line {line}: {e.message}" } }
+  })
+
+  if workload.phases.is_empty() { fail BadInput { message: "the trace has no rows" } }
+  workload
+}
+
+fn Workload.add_row(edit self, row: Row, mixes: Map<Text, Mix>) {
+  claim if succeeds { @bytes == old @bytes + row.bytes.bytes }
+
+  steps = parse_steps(row.duration) else fail BadInput {
+    message: "duration: must be one or more whole milliseconds, as in 250ms or 2s",
+  }
+
+  // An idle row needs no kind.
+  batches: List<Batch> = if row.bytes.bytes == 0 {
+    []
+  } else {
+    mix = mixes.get(row.kind)
+      else fail BadInput { message: "kind: no lifetimes are given for \"{row.kind}\"" }
+
+    mix.split(row.bytes.bytes)
+  }
+
+  all_bytes = Size.of(@bytes + row.bytes.bytes)
+    else fail BadInput { message: "the trace allocates more than 64 PiB in all" }
+  all_steps = Size.of(@steps + steps)
+    else fail BadInput { message: "the trace lasts more than two million years" }
+
+  @phases.push(Phase { steps, batches })
+  @bytes = all_bytes
+  @steps = all_steps
+}
+
+fn parse_steps(text: Str) -> StepCount? {
+  length = try time.NanoDuration.read(text)
+  if length.ns % 1_000_000 != 0 { return none }
+  StepCount.of(length.ns / 1_000_000)
+}
