@@ -1,0 +1,20 @@
+fn mistake(text: Str) -> Text {
+  _ = parse(text) catch e { return e.message }
+  panic("the setting was accepted")
+}
+
+test "a setting changes the default, or the preset that it starts with" {
+  expect parse("fixed") == Setting { name: "fixed", trigger: 90, gain: 0 }
+  expect parse("lean,gain=100%") == Setting { name: "lean,gain=100%", growth: 30, gain: 100 }
+
+  name = "growth=500,trigger=2,gain=3,margin=400,assist=5"
+  expect parse(name) == Setting { name, growth: 500, trigger: 2, gain: 3, margin: 400, assist: 5 }
+}
+
+test "a mistake says what is allowed" {
+  expect mistake(each("", "fast", "gain=1,lean", "lean,")).starts_with("expected KNOB=PERCENT")
+  expect mistake("speed=3") == "the knobs are growth, trigger, gain, margin and assist"
+  expect mistake("growth={each("", "-1", "1.5")}")
+    == "growth must be a whole percentage, such as 50"
+  expect mistake("assist=101") == "assist can't be over 100"
+}
