@@ -1,0 +1,204 @@
+// One program's heap and collector under one setting, a step at a time.
+//
+// The collector has a core of its own. A collection scans what was live when it started, and then
+// frees what was dead at that time.
+import ./heap { Ledger }
+import ./pacer { Pacer }
+import ./setting { Setting }
+import ./units { Micros, step_micros }
+
+pub type ScanSpeed = Size where it >= 1
+
+pub data Machine {
+  scan_speed: ScanSpeed,  // bytes per second, for the collector and for an assist alike
+  ceiling: Size,
+  pause_micros: Size,  // how long the program stops when a collection starts
+}
+
+// Time in which the program did no useful work.
+pub data Lost { paused: Micros = 0, assisted: Micros = 0, stalled: Micros = 0 }
+
+pub fn Lost.total(self) -> Micros { @paused + @assisted + @stalled }
+
+// What one collection faced, and what it has cost so far.
+pub data Collection {
+  start_step: Size,
+  started: Micros,
+  ended: Micros,
+  start_heap: Size,
+  goal: Size,
+  live: Size,         // at its start
+  scan_time: Micros,  // how long the collector would take alone
+  peak: Size,
+  steps: Size = 1,  // how many of the program's steps it overlapped
+  demand: Size,     // what the program asked for in those steps
+  assisted: Micros = 0,
+  stalled: Micros = 0,
+  freed: Size = 0,
+}
+
+// A collection started in time if it ended within its goal and never held the program up.
+pub fn Collection.is_late(self) -> Bool { @assisted > 0 or @stalled > 0 or @peak > @goal }
+
+pub fn Collection.runway(self) -> Size { max(@goal - @start_heap, 0) }
+
+// Returns what the program would have allocated, at the rate that was seen, during a scan that it
+// neither helped nor waited for.
+pub fn Collection.runway_needed(self) -> i128 {
+  scan_steps = max((@scan_time + step_micros - 1) / step_micros, 1)
+  @demand * scan_steps / @steps
+}
+
+// What happened in one step.
+pub data Tick {
+  heap: Size = 0,  // just after the step's allocation
+  lost: Lost = Lost {},
+  finished: List<Collection> = [],
+}
+
+data Running { collection: Collection, scan_left: Micros }
+
+pub type Runtime {
+  pub readonly machine: Machine,
+  pub readonly pacer: Pacer,
+  pub readonly ledger: Ledger = Ledger.new(),
+  running: Running? = none,
+  pub readonly steps: Size = 0,
+  pub readonly clock: Micros = 0,
+  pub readonly lost: Lost = Lost {},
+  pub readonly peak: Size = 0,
+}
+  // The heap never exceeds the ceiling, or the peak that is reported.
+  claim @ledger.live + @ledger.unreclaimed <= @peak <= @machine.ceiling
+
+  // No time goes missing.
+  claim @clock == @steps * step_micros + @lost.paused + @lost.assisted + @lost.stalled
+
+  claim (@running is none) == (@ledger.condemned is none)
+  claim @pacer.ceiling == @machine.ceiling
+
+pub fn Runtime.new(machine: Machine, setting: Setting) -> Runtime {
+  Runtime { machine, pacer: Pacer.new(setting, machine.ceiling) }
+}
+
+// Runs one step, in which the program lets go of some bytes and then allocates others.
+pub fn Runtime.step(edit self, died: Size, born: Size) -> Tick {
+  // Room can be made under any setting, as long as the live data fits.
+  proved require died <= @ledger.live and @ledger.live - died + born <= @machine.ceiling
+
+  // The collector has no effect on what is live.
+  claim @ledger.live == old @ledger.live - died + born
+  claim @ledger.allocated == old @ledger.allocated + born
+  claim @steps == old @steps + 1 and @machine == old @machine
+  claim @pacer.setting == old @pacer.setting
+
+  // The program stalls only when its allocation doesn't fit.
+  claim if old @ledger.used() + born <= @machine.ceiling { result.lost.stalled == 0 }
+
+  // It gives no more of its time to assists than the setting allows.
+  claim result.lost.assisted * 100 <= @pacer.setting.assist * (result.lost.assisted + step_micros)
+
+  // The tick reports all the time that was lost.
+  claim @lost.paused == old @lost.paused + result.lost.paused
+  claim @lost.assisted == old @lost.assisted + result.lost.assisted
+  claim @lost.stalled == old @lost.stalled + result.lost.stalled
+
+  lost_before = @lost
+  var finished = List<Collection>()
+  @ledger.release(died)
+  if edit @running is some(running) {
+    running.collection.steps += 1
+    running.collection.demand += born
+  } else if @pacer.is_collection_due(@ledger.used(), born) {
+    @start_collection(born)
+  }
+
+  if not @has_room(born) { finished.push(@stall()) }
+
+  // What died during that collection is still there, and only a new one can free it.
+  if not @has_room(born) {
+    @start_collection(born)
+    finished.push(@stall())
+  }
+
+  @work(born)
+  heap = @ledger.used()
+  if @running is some(running) and running.scan_left <= 0 { finished.push(@finish_collection()) }
+
+  lost = Lost {
+    paused: @lost.paused - lost_before.paused,
+    assisted: @lost.assisted - lost_before.assisted,
+    stalled: @lost.stalled - lost_before.stalled,
+  }
+
+  Tick { heap, lost, finished }
+}
+
+fn Runtime.has_room(self, bytes: Size) -> Bool { @ledger.used() + bytes <= @machine.ceiling }
+
+fn Runtime.start_collection(edit self, demand: Size) {
+  proved require @running is none
+
+  speed = @machine.scan_speed
+  scan_time = (i128(@ledger.live) * 1_000_000 + speed - 1) / speed
+  collection = Collection {
+    start_step: @steps,
+    started: @clock,
+    ended: @clock,
+    start_heap: @ledger.used(),
+    goal: @pacer.goal,
+    live: @ledger.live,
+    scan_time,
+    peak: @ledger.used(),
+    demand,
+  }
+
+  @ledger.start_collection()
+  @running = Running { collection, scan_left: scan_time }
+  @lost.paused += @machine.pause_micros
+  @clock += @machine.pause_micros
+}
+
+// Stops the program until the running collection has finished.
+fn Runtime.stall(edit self) -> Collection {
+  proved require @running is not none
+
+  edit running = @running else panic("a collection is running")
+  running.collection.stalled += running.scan_left
+  @lost.stalled += running.scan_left
+  @clock += running.scan_left
+  @finish_collection()
+}
+
+// Allocates, and then does a millisecond of useful work and any assist that is due.
+fn Runtime.work(edit self, born: Size) {
+  proved require @has_room(born)
+
+  heap_before = @ledger.used()
+  @ledger.allocate(born)
+  @peak = max(@peak, @ledger.used())
+  @steps += 1
+  @clock += step_micros
+
+  edit running = @running else return
+  assist = @pacer.assist_time(running.scan_left, heap_before, born)
+  running.scan_left -= step_micros + 2 * assist  // Both cores scan during an assist.
+  running.collection.peak = @ledger.used()
+  running.collection.assisted += assist
+  @lost.assisted += assist
+  @clock += assist
+}
+
+fn Runtime.finish_collection(edit self) -> Collection {
+  proved require @running is not none
+
+  running = @running.take() else panic("a collection is running")
+  collection = Collection {
+    ..running.collection,
+    ended: @clock,
+    freed: @ledger.finish_collection(),
+  }
+
+  @pacer.learn(collection.live, collection.runway_needed())
+  collection
+}

@@ -1,0 +1,72 @@
+// In these tests the collector scans 100 bytes in a step. The ceiling is under the least goal, so
+// it is the goal too.
+const small = Machine { scan_speed: 100_000, ceiling: 1000, pause_micros: 50 }
+
+// Returns a runtime with 400 live bytes, and 300 that are dead, which hasn't started to collect.
+fn warmed_up(knobs: Str) -> Runtime {
+  var runtime = Runtime.new(small, setting.parse(knobs))
+  _ = runtime.step(0, 700)
+  _ = runtime.step(300, 0)
+  expect runtime.ledger.collections_started == 0
+  runtime
+}
+
+test "a collection that starts in time costs only its pause" {
+  var runtime = warmed_up("trigger=70")
+  expect runtime.step(0, 10) == Tick { heap: 710, lost: Lost { paused: 50 } }
+  expect runtime.step(10, 10) == Tick { heap: 720 }
+  expect runtime.step(10, 10) == Tick { heap: 730 }
+
+  [collection] = runtime.step(10, 10).finished else panic("400 bytes take four steps")
+  expect not collection.is_late()
+  expect (collection.started, collection.ended) == (2000, 6050)
+  expect (collection.runway(), collection.runway_needed()) == (300, 40)
+  expect (collection.freed, runtime.ledger.unreclaimed, runtime.peak) == (300, 30, 740)
+}
+
+test "assists finish a late collection within its goal" {
+  // The runway lasts two steps, and the scan would take four.
+  var runtime = warmed_up("trigger=70")
+  expect runtime.step(0, 150).lost == Lost { paused: 50, assisted: 500 }
+
+  tick = runtime.step(150, 150)
+  expect tick.lost == Lost { assisted: 500 } and tick.heap == 1000
+  [collection] = tick.finished else panic("it ends with the runway")
+  expect collection.is_late()
+  expect (collection.runway(), collection.runway_needed()) == (300, 600)
+}
+
+test "without assists, the program stalls at the ceiling for the rest of the scan" {
+  var runtime = warmed_up("trigger=70,assist=0")
+  expect runtime.step(0, 150).lost == Lost { paused: 50 }
+  expect runtime.step(150, 150).lost == Lost {}
+
+  tick = runtime.step(150, 150)
+  expect tick.lost == Lost { stalled: 2000 } and tick.heap == 850
+  expect runtime.clock == 5000 + 50 + 2000
+}
+
+test "objects that died during a collection can take a second one to free" {
+  var runtime = warmed_up("trigger=70,assist=0")
+  _ = runtime.step(0, 100)
+
+  tick = runtime.step(300, 800)
+  [first, second] = tick.finished else panic("the step waits for both")
+  expect (first.freed, first.stalled, second.freed, second.stalled) == (300, 3000, 300, 2000)
+  expect first.ended == second.started
+  expect tick.heap == 1000 and tick.lost == Lost { paused: 50, stalled: 5000 }
+}
+
+test "a collection that overruns its goal is late, even if it costs no time" {
+  machine = Machine { scan_speed: 1 << 30, ceiling: 1 << 30, pause_micros: 0 }
+  var runtime = Runtime.new(machine, Setting {})
+  [collection] = runtime.step(0, 5 << 20).finished else panic("there is nothing to scan")
+  expect collection.is_late() and runtime.lost.total() == 0
+}
+
+test "an idle program isn't collected again and again" {
+  var runtime = warmed_up("trigger=70,gain=100,margin=100000")
+  _ = runtime.step(0, 10)
+  for _ in 0..100 { _ = runtime.step(0, 0) }
+  expect runtime.ledger.collections_finished == 2 and runtime.ledger.condemned is none
+}
