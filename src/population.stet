@@ -20,11 +20,13 @@ spec fn Birth.dying_bytes(self, step: Int) -> Int {
 pub type Population {
   pub readonly now: Size = 0,
   pub readonly live: Size = 0,
+  pub readonly peak: Size = 0,     // the most that has been live
   groups: Map<Int, Size> = Map(),  // bytes, by the step on which they die
   pub readonly births: ProofOnly<List<Birth>> = proof_only([]),
 }
   // An object is live from its allocation until its lifetime is over: no longer, and no shorter.
   claim @live == @births.sum(birth => birth.live_bytes(@now))
+  claim @live <= @peak
 
   claim every step: Int {
     if step > @now {
@@ -37,8 +39,10 @@ pub fn Population.new() -> Population { Population {} }
 pub fn Population.allocate(edit self, bytes: Size, lifetime: Lifetime) {
   claim @live == old @live + bytes and @now == old @now
   claim @births == old @births + [Birth { at: @now, bytes, lifetime }]
+  claim @peak == max(old @peak, @live)
 
   @live += bytes
+  @peak = max(@peak, @live)
   if lifetime is :steps(count) { @groups.get_or_insert(@now + count, 0) += bytes }
   @births = proof_only(@births + [Birth { at: @now, bytes, lifetime }])
 }
@@ -46,7 +50,7 @@ pub fn Population.allocate(edit self, bytes: Size, lifetime: Lifetime) {
 // Moves on by one step, and returns the bytes that died.
 pub fn Population.age(edit self) -> Size {
   claim @live == old @live - result and @now == old @now + 1
-  claim @births == old @births
+  claim @births == old @births and @peak == old @peak
 
   proof only_the_dying_leave(@births, @now)
   @now += 1

@@ -10,5 +10,5 @@ test "objects die when their lifetime is over, together with others that are due
   expect population.live == 820
   expect population.age() == 320
   expect population.age() == 0
-  expect population.live == 500
+  expect population.live == 500 and population.peak == 820
 }

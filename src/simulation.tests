@@ -1,0 +1,96 @@
+import ./fixtures { trace }
+import ./runtime { Collection }
+
+fn machine(ceiling: Size) -> Machine { Machine { scan_speed: 100_000, ceiling, pause_micros: 10 } }
+
+test "a phase's bytes are spread over its steps" {
+  var births = List<Size>()
+  _ = simulate(trace("4ms,10,cache\n1ms,0,"), machine(99), [], now => births.push(now.born))
+  expect births == [2, 2, 3, 3, 0]
+}
+
+test "live data that is exactly at the ceiling fits, and one byte more doesn't" {
+  workload = trace("5ms,900,cache\n20ms,2000,scratch")
+  fitting = simulate(workload, machine(1000), setting.presets, _ => {})
+  expect fitting.first_excess is none
+  expect fitting.runs.all(run => run.runtime.peak == 1000 and run.runtime.lost.stalled > 0)
+
+  expect simulate(workload, machine(999), setting.presets, _ => {}).first_excess == 5
+}
+
+test "the peak of the live data is still found after it has passed the ceiling" {
+  simulation = simulate(trace("10ms,1000,cache"), machine(250), setting.presets, _ => {})
+  expect simulation.first_excess == 2 and simulation.population.peak == 1000
+}
+
+type Kind = cache | scratch | request
+type Few = Int where 1 <= it <= 30
+type Scale = Int where 0 <= it <= 36
+data Row { steps: Few, bytes: u16, kind: Kind }
+type Rows = List<Row> where 1 <= it.size <= 8
+
+// The scale takes sizes from single bytes up to petabytes.
+fn generated_trace(rows: Rows, scale: Scale) -> Workload {
+  trace(rows.map(row => "{row.steps}ms,{Int(row.bytes) << scale},{row.kind}").join("\n"))
+}
+
+// A slow model of aging. It lists every allocation, and for each step adds up those that are live.
+fn live_by_step(workload: Workload) -> List<Int> {
+  var objects = List<(Int, Int?)>(), live = List<Int>()
+  for phase in workload.phases {
+    for step in 0..phase.steps {
+      for batch in phase.batches {
+        extra = if phase.steps - step <= batch.bytes % phase.steps { 1 } else { 0 }
+        death: Int? = if batch.lifetime is :steps(count) { live.size + count } else { none }
+        objects.push((batch.bytes / phase.steps + extra, death))
+      }
+
+      now = live.size
+      live.push(objects.sum(((bytes, death)) => if death is some(at) and at <= now {
+        0
+      } else {
+        bytes
+      }))
+    }
+  }
+
+  live
+}
+
+test "live data, and the verdict on it, match a slow model" (rows: Rows, ceiling: u16) {
+  workload = generated_trace(rows, 0)
+  expected = live_by_step(workload)
+  var live = List<Int>()
+  simulation =
+    simulate(workload, machine(ceiling), setting.presets, now => { live.push(now.population.live) })
+
+  expect live == expected
+  expect simulation.population.peak == expected.max()
+  expect simulation.first_excess == expected.find_where(bytes => bytes > ceiling)
+}
+
+test "whatever the setting, collections take turns and scan no faster than they can" (
+  rows: Rows,
+  scale: Scale,
+  slack: u16,
+  scan_speed: runtime.ScanSpeed,
+  pause_micros: Size,
+  setting: Setting,
+) {
+  workload = generated_trace(rows, scale)
+  ceiling = (live_by_step(workload).max() else 0) + (Int(slack) << scale)
+  var collections = List<Collection>()
+  simulation = simulate(workload, Machine { scan_speed, ceiling, pause_micros }, [setting], now => {
+    collections.extend(now.runs[0].tick.finished)
+  })
+
+  expect simulation.first_excess is none
+  expect collections.sum(each => each.freed) == simulation.runs[0].runtime.ledger.freed
+  for at, collection in collections {
+    if at > 0 { expect collection.started >= collections[at - 1].ended }
+    expect collection.freed == collection.start_heap - collection.live
+
+    scanning = collection.ended - collection.started - pause_micros + collection.assisted
+    expect scanning * scan_speed >= i128(collection.live) * 1_000_000
+  }
+}
