@@ -8,11 +8,12 @@ import ./setting { Setting }
 import ./units { Micros, step_micros }
 
 pub type ScanSpeed = Size where it >= 1
+pub type PauseMicros = Int where it >= 0
 
 pub data Machine {
   scan_speed: ScanSpeed,  // bytes per second, for the collector and for an assist alike
   ceiling: Size,
-  pause_micros: Size,  // how long the program stops when a collection starts
+  pause_micros: PauseMicros,  // how long the program stops when a collection starts
 }
 
 // Time in which the program did no useful work.
@@ -80,6 +81,9 @@ pub type Runtime {
 pub fn Runtime.new(machine: Machine, setting: Setting) -> Runtime {
   Runtime { machine, pacer: Pacer.new(setting, machine.ceiling) }
 }
+
+// Returns the running collection, as far as it has got.
+pub fn Runtime.unfinished(self) -> Collection? { @running?.collection }
 
 // Runs one step, in which the program lets go of some bytes and then allocates others.
 pub fn Runtime.step(edit self, died: Size, born: Size) -> Tick {

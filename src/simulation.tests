@@ -74,7 +74,7 @@ test "whatever the setting, collections take turns and scan no faster than they 
   scale: Scale,
   slack: u16,
   scan_speed: runtime.ScanSpeed,
-  pause_micros: Size,
+  pause_micros: runtime.PauseMicros,
   setting: Setting,
 ) {
   workload = generated_trace(rows, scale)

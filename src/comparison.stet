@@ -1,0 +1,52 @@
+// Scores each setting on one trace.
+import ./runtime { Machine, Runtime }
+import ./setting { Setting }
+import ./simulation { Run }
+import ./units { Micros }
+import ./workload { Workload }
+
+// What is measured step by step, beyond the runtime's own totals.
+pub data Tally {
+  finished_late: Size = 0,
+  longest_pause: Micros = 0,  // the most time that one step lost
+}
+
+pub data Score { runtime: Runtime, tally: Tally }
+
+// This counts a collection that was already late when the trace ended.
+pub fn Score.late_collections(self) -> Size {
+  is_running_late = @runtime.unfinished() is some(collection) and collection.is_late()
+  @tally.finished_late + if is_running_late { 1 } else { 0 }
+}
+
+pub type Verdict =
+  | scored(List<Score>)
+  | no_tuning_helps(first_excess: Size)  // the step on which live data passed the ceiling
+
+pub data Comparison { peak_live: Size, verdict: Verdict }
+
+pub fn compare(workload: Workload, machine: Machine, settings: [Setting]) -> Comparison {
+  claim (result.verdict is :no_tuning_helps(_)) == (result.peak_live > machine.ceiling)
+
+  var tallies = List.filled(settings.size, Tally {})
+  played = simulation.simulate(workload, machine, settings, now => {
+    if now.first_excess is not none { return }
+    for at, run in now.runs { tallies[at].record(run) }
+  })
+
+  peak_live = played.population.peak
+  if played.first_excess is some(step) {
+    return Comparison { peak_live, verdict: :no_tuning_helps(step) }
+  }
+
+  scores = List.filled_by(settings.size, at => {
+    Score { runtime: played.runs[at].runtime, tally: tallies[at] }
+  })
+
+  Comparison { peak_live, verdict: :scored(scores) }
+}
+
+fn Tally.record(edit self, run: Run) {
+  @finished_late += run.tick.finished.count(collection => collection.is_late())
+  @longest_pause = max(@longest_pause, run.tick.lost.total())
+}
