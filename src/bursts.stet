@@ -1,11 +1,13 @@
 // Finds the bursts in a trace, and times the recovery from each.
 import ./population { StepCount }
 import ./runtime { Collection }
-import ./units { Micros }
+import ./units { Micros, position_text }
 import ./workload { Phase, Workload }
 
 // An exact rate of allocation.
 pub data Rate { bytes: Int, steps: StepCount }
+
+pub fn per_second(bytes: Size) -> Rate { Rate { bytes, steps: 1000 } }
 
 fn Rate.is_below(self, other: Rate) -> Bool {
   i128(@bytes) * other.steps < i128(other.bytes) * @steps
@@ -27,6 +29,10 @@ pub fn usual_threshold(workload: Workload) -> Rate {
 
 // The steps from `start` up to, but not including, `end`.
 pub data Burst { start: Size, end: Size }
+
+pub Burst is Shown {
+  fn text(self) -> Text { "{position_text(@start)} to {position_text(@end)}" }
+}
 
 // Returns each unbroken stretch of the trace that allocates faster than the threshold.
 pub fn find(workload: Workload, threshold: Rate) -> List<Burst> {

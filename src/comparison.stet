@@ -1,14 +1,19 @@
 // Scores each setting on one trace.
+import ./bursts { Burst, Recovery }
 import ./runtime { Machine, Runtime }
 import ./setting { Setting }
 import ./simulation { Run }
 import ./units { Micros }
 import ./workload { Workload }
 
+// All that is the same for every setting.
+pub data Scenario { workload: Workload, machine: Machine, bursts: List<Burst> }
+
 // What is measured step by step, beyond the runtime's own totals.
 pub data Tally {
   finished_late: Size = 0,
   longest_pause: Micros = 0,  // the most time that one step lost
+  recovery: Recovery = Recovery.new(),
 }
 
 pub data Score { runtime: Runtime, tally: Tally }
@@ -25,13 +30,13 @@ pub type Verdict =
 
 pub data Comparison { peak_live: Size, verdict: Verdict }
 
-pub fn compare(workload: Workload, machine: Machine, settings: [Setting]) -> Comparison {
-  claim (result.verdict is :no_tuning_helps(_)) == (result.peak_live > machine.ceiling)
+pub fn compare(scenario: Scenario, settings: [Setting]) -> Comparison {
+  claim (result.verdict is :no_tuning_helps(_)) == (result.peak_live > scenario.machine.ceiling)
 
   var tallies = List.filled(settings.size, Tally {})
-  played = simulation.simulate(workload, machine, settings, now => {
+  played = simulation.simulate(scenario.workload, scenario.machine, settings, now => {
     if now.first_excess is not none { return }
-    for at, run in now.runs { tallies[at].record(run) }
+    for at, run in now.runs { tallies[at].record(run, scenario.bursts) }
   })
 
   peak_live = played.population.peak
@@ -46,7 +51,8 @@ pub fn compare(workload: Workload, machine: Machine, settings: [Setting]) -> Com
   Comparison { peak_live, verdict: :scored(scores) }
 }
 
-fn Tally.record(edit self, run: Run) {
+fn Tally.record(edit self, run: Run, bursts: [Burst]) {
   @finished_late += run.tick.finished.count(collection => collection.is_late())
   @longest_pause = max(@longest_pause, run.tick.lost.total())
+  @recovery.record(bursts, run.runtime.steps, run.runtime.clock, run.tick.finished)
 }

@@ -4,7 +4,8 @@
 import cli
 import io
 import system
-import ./comparison
+import ./bursts
+import ./comparison { Scenario }
 import ./lifetimes
 import ./runtime { Machine }
 import ./setting { Setting }
@@ -17,12 +18,13 @@ type Pause = Duration where it >= 0s, "can't be negative"
 
 // Compares settings of a concurrent garbage collector on a trace of allocations.
 data Options {
-  trace: cli.File,        // CSV with the columns duration, bytes and kind
-  lifetimes: cli.File,    // CSV with the columns kind, percent and lifetime
-  scan: PositiveSize,     // how much the collector scans in a second, such as 500MiB
+  trace: cli.File,  // CSV with the columns duration, bytes and kind
+  lifetimes: cli.File,  // CSV with the columns kind, percent and lifetime
+  scan: PositiveSize,  // how much the collector scans in a second, such as 500MiB
   ceiling: PositiveSize,  // the most memory that the heap may take
-  pause: Pause = 100us,   // how long the program stops when a collection starts
-  settings: List<Text>,   // a setting to compare, such as lean or growth=50,gain=100
+  pause: Pause = 100us,  // how long the program stops when a collection starts
+  settings: List<Text>,  // a setting to compare, such as lean or growth=50,gain=100
+  burst: ByteSize?,  // a burst allocates more than this in a second (twice the median by default)
 }
 
 Options is cli.Cli {
@@ -60,9 +62,7 @@ fn read_workload(options: Options) -> Workload {
   }
 }
 
-// Returns the exit code.
-fn run(options: Options) -> u8 {
-  settings = read_settings(options.settings)
+fn read_scenario(options: Options) -> Scenario {
   workload = read_workload(options)
   machine = Machine {
     scan_speed: options.scan.bytes,
@@ -70,8 +70,21 @@ fn run(options: Options) -> u8 {
     pause_micros: options.pause.micros(),
   }
 
-  compared = comparison.compare(workload, machine, settings)
-  io.with_stdout(print => print(summary.report(workload, machine, compared))) catch e {
+  threshold = if options.burst is some(size) {
+    bursts.per_second(size.bytes)
+  } else {
+    bursts.usual_threshold(workload)
+  }
+
+  Scenario { bursts: bursts.find(workload, threshold), workload, machine }
+}
+
+// Returns the exit code.
+fn run(options: Options) -> u8 {
+  settings = read_settings(options.settings)
+  scenario = read_scenario(options)
+  compared = comparison.compare(scenario, settings)
+  io.with_stdout(print => print(summary.report(scenario, compared))) catch e {
     fail Failure.write_failed("the output is incomplete: {e.text()}")
   }
 

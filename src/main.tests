@@ -16,21 +16,69 @@ fn refusal(message: Str) -> CommandResult {
   CommandResult { exit_code: 2, stderr: "gcpace: {message}\n" }
 }
 
+// Returns the end of the first line that has this in its first column.
+fn last_cell(report: Str, first_cell: Str) -> Text {
+  line = report.lines().first_where(line => line.starts_with("{first_cell}  "))
+    else panic("the report has no such line")
+  cell = line.split_text("  ").last() else panic("a line has a cell")
+  cell.trim()
+}
+
 test "two settings are compared, with figures worked out by hand" with scenarios {
   expected = """
     Trace    0.005 s of work, 1.1 KiB allocated, at most 700 B live
     Machine  1000 B ceiling, scans 97.7 KiB/s, pauses 50 us for each collection
+    Bursts   0.000 s to 0.001 s
 
-    Setting  Peak memory       Lost time  Stalled  Longest pause    Late
-    default       1000 B  1.6 ms (24.2%)        0         550 us  2 of 2
-    unaided       1000 B  2.1 ms (29.1%)   2.0 ms         2.0 ms  1 of 1
+    Setting  Peak memory       Lost time  Stalled  Longest pause    Late  Recovery
+    default       1000 B  1.6 ms (24.2%)        0         550 us  2 of 2     never
+    unaided       1000 B  2.1 ms (29.1%)   2.0 ms         2.0 ms  1 of 1     never
 
-    Least memory     all alike
-    Least lost time  default
+    Least memory      all alike
+    Least lost time   default
+    Fastest recovery  none recovered before the trace ended
 
     """
   with_tool(() => {
     expect run_command("{small} --try default --try unaided") == CommandResult { stdout: expected }
+  })
+}
+
+// Each collection takes four steps. After the burst, which ends at 2 ms, the heap is 700 bytes and
+// grows by 10 a step. So it passes a trigger of 70% at once, and one of 90% after 20 steps. One of
+// 100% always stalls.
+const calm_after_burst = "duration,bytes,kind\n1ms,400,cache\n1ms,300,scratch\n40ms,400,scratch\n"
+const three_triggers = "--try gain=0,trigger=90 --try gain=0 --try gain=0,trigger=100"
+
+test "settings are compared by their recovery after a burst" with scenarios {
+  with_tool(() => {
+    write_file("trace", calm_after_burst)
+    report = run_command("{small} {three_triggers}").stdout
+    expect report.contains("\nBursts   0.000 s to 0.002 s\n")
+    expect last_cell(report, "gain=0,trigger=90") == "24.1 ms"
+    expect last_cell(report, "gain=0") == "4.1 ms"
+    expect last_cell(report, "gain=0,trigger=100") == "never"
+    expect last_cell(report, "Fastest recovery") == "gain=0"
+  })
+}
+
+test "a quick recovery from only some of the bursts doesn't win" with scenarios {
+  with_tool(() => {
+    // The first setting's last collection starts during the second burst, and so doesn't count.
+    write_file("trace", calm_after_burst + "1ms,30,scratch\n8ms,80,scratch\n")
+    report = run_command("{small} --try gain=0 --try gain=0,trigger=0").stdout
+    expect last_cell(report, "gain=0") == "only 1 of 2"
+    expect last_cell(report, "Fastest recovery") == "gain=0,trigger=0"
+  })
+}
+
+test "--burst sets the rate that a burst exceeds" with scenarios {
+  with_tool(() => {
+    expect last_cell(run_command("{small} --burst 150kB").stdout, "Bursts") == "0.000 s to 0.002 s"
+
+    report = run_command("{small} --burst 400kB").stdout
+    expect last_cell(report, "Bursts") == "none" and last_cell(report, "default") == "-"
+    expect not report.contains("Fastest recovery")
   })
 }
 
@@ -45,6 +93,7 @@ test "no tuning can help when live data alone exceeds the ceiling" with scenario
   expected = """
     Trace    0.005 s of work, 1.1 KiB allocated, at most 700 B live
     Machine  699 B ceiling, scans 97.7 KiB/s, pauses 100 us for each collection
+    Bursts   0.000 s to 0.001 s
 
     No tuning can help: live data alone exceeds the ceiling at 0.001 s.
     It peaks at 700 bytes, and the ceiling is 699.

@@ -1,28 +1,42 @@
 // The report that compares the settings.
 import unicode
-import ./comparison { Comparison, Score }
+import ./bursts { Burst }
+import ./comparison { Comparison, Scenario, Score }
 import ./runtime { Machine }
-import ./units { position_text, size_text, tenths, time_text }
-import ./workload { Workload }
+import ./units { Micros, position_text, size_text, tenths, time_text }
 
-pub fn report(workload: Workload, machine: Machine, comparison: Comparison) -> Text {
-  var sections: List<Text> = [inputs(workload, machine, comparison)]
+pub fn report(scenario: Scenario, comparison: Comparison) -> Text {
+  var sections: List<Text> = [inputs(scenario, comparison.peak_live)]
   match comparison.verdict {
     :scored(scores) => {
-      sections.push(score_table(scores))
-      if scores.size > 1 { sections.push(winners(scores)) }
+      sections.push(score_table(scores, scenario.bursts.size))
+      if scores.size > 1 { sections.push(winners(scores, scenario.bursts.size)) }
     }
-    :no_tuning_helps(step) => sections.push(no_tuning_helps(machine, comparison.peak_live, step))
+    :no_tuning_helps(step) => {
+      sections.push(no_tuning_helps(scenario.machine, comparison.peak_live, step))
+    }
   }
 
   sections.join("\n")
 }
 
-fn inputs(workload: Workload, machine: Machine, comparison: Comparison) -> Text {
+fn inputs(scenario: Scenario, peak_live: Size) -> Text {
+  workload = scenario.workload
+  machine = scenario.machine
   "Trace    {position_text(workload.steps)} of work, {size_text(workload.bytes)} allocated, "
-    + "at most {size_text(comparison.peak_live)} live\n"
+    + "at most {size_text(peak_live)} live\n"
     + "Machine  {size_text(machine.ceiling)} ceiling, scans {size_text(machine.scan_speed)}/s, "
     + "pauses {time_text(machine.pause_micros)} for each collection\n"
+    + "Bursts   {burst_list(scenario.bursts)}\n"
+}
+
+const most_bursts_listed = 3
+
+fn burst_list(bursts: [Burst]) -> Text {
+  if bursts.is_empty() { return "none" }
+  listed = bursts.first_items(most_bursts_listed).map(burst => "{burst}").join(", ")
+  unlisted = bursts.size - most_bursts_listed
+  if unlisted > 0 { "{listed} and {unlisted} more" } else { listed }
 }
 
 // The sizes are exact here, since two that differ could round to the same text.
@@ -33,9 +47,9 @@ fn no_tuning_helps(machine: Machine, peak_live: Size, first_excess: Size) -> Tex
     + "Raise the ceiling, or have the program keep less.\n"
 }
 
-fn score_table(scores: [Score]) -> Text {
+fn score_table(scores: [Score], burst_count: Size) -> Text {
   var rows: List<List<Text>> = [
-    ["Setting", "Peak memory", "Lost time", "Stalled", "Longest pause", "Late"],
+    ["Setting", "Peak memory", "Lost time", "Stalled", "Longest pause", "Late", "Recovery"],
   ]
 
   for score in scores {
@@ -48,24 +62,43 @@ fn score_table(scores: [Score]) -> Text {
       time_text(runtime.lost.stalled),
       time_text(score.tally.longest_pause),
       "{score.late_collections()} of {runtime.ledger.collections_started}",
+      recovery_text(score.tally.recovery.times, burst_count),
     ])
   }
 
-  unicode.format_table(rows, [:left, :right, :right, :right, :right, :right])
+  unicode.format_table(rows, [:left, :right, :right, :right, :right, :right, :right])
 }
 
-fn winners(scores: [Score]) -> Text {
-  rows: List<List<Text>> = [
+// Gives the slowest recovery, or else from how many of the bursts there was one.
+fn recovery_text(times: [Micros], burst_count: Size) -> Text {
+  if burst_count == 0 { return "-" }
+  slowest = times.max() else return "never"
+  if times.size < burst_count { "only {times.size} of {burst_count}" } else { time_text(slowest) }
+}
+
+fn winners(scores: [Score], burst_count: Size) -> Text {
+  var rows: List<List<Text>> = [
     ["Least memory", lowest(scores, score => score.runtime.peak)],
     ["Least lost time", lowest(scores, score => score.runtime.lost.total())],
   ]
 
+  if burst_count > 0 { rows.push(["Fastest recovery", fastest_recovery(scores)]) }
   unicode.format_table(rows, [])
 }
 
-// Names every setting that ties for the lowest measure.
-fn lowest(scores: [Score], measure: fn(Score) -> i128) -> Text {
-  least = scores.map(measure).min() else panic("there are settings to compare")
+// Recovering from more bursts comes before recovering quickly.
+fn fastest_recovery(scores: [Score]) -> Text {
+  most = scores.map(score => score.tally.recovery.times.size).max() else 0
+  if most == 0 { return "none recovered before the trace ended" }
+  lowest(scores, score => {
+    times = score.tally.recovery.times
+    if times.size == most { times.max() } else { none }
+  })
+}
+
+// Names every setting that ties for the lowest measure. One with no measure is out of the running.
+fn lowest(scores: [Score], measure: fn(Score) -> i128?) -> Text {
+  least = scores.filter_map(measure).min() else panic("some setting has a measure")
   best = scores.filter(score => measure(score) == least)
   if best.size == scores.size { return "all alike" }
   best.map(score => score.runtime.pacer.setting.name).join(" and ")
