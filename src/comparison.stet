@@ -1,5 +1,6 @@
 // Scores each setting on one trace.
 import ./bursts { Burst, Recovery }
+import ./chart { Chart }
 import ./runtime { Machine, Runtime }
 import ./setting { Setting }
 import ./simulation { Run }
@@ -18,6 +19,8 @@ pub data Tally {
 
 pub data Score { runtime: Runtime, tally: Tally }
 
+pub fn Score.name(self) -> Text { @runtime.pacer.setting.name }
+
 // This counts a collection that was already late when the trace ended.
 pub fn Score.late_collections(self) -> Size {
   is_running_late = @runtime.unfinished() is some(collection) and collection.is_late()
@@ -28,27 +31,29 @@ pub type Verdict =
   | scored(List<Score>)
   | no_tuning_helps(first_excess: Size)  // the step on which live data passed the ceiling
 
-pub data Comparison { peak_live: Size, verdict: Verdict }
+pub data Comparison { peak_live: Size, verdict: Verdict, chart: Chart }
 
 pub fn compare(scenario: Scenario, settings: [Setting]) -> Comparison {
   claim (result.verdict is :no_tuning_helps(_)) == (result.peak_live > scenario.machine.ceiling)
 
   var tallies = List.filled(settings.size, Tally {})
+  var chart = Chart.new(scenario.workload.steps, settings.size)
   played = simulation.simulate(scenario.workload, scenario.machine, settings, now => {
+    chart.record(now)
     if now.first_excess is not none { return }
     for at, run in now.runs { tallies[at].record(run, scenario.bursts) }
   })
 
   peak_live = played.population.peak
   if played.first_excess is some(step) {
-    return Comparison { peak_live, verdict: :no_tuning_helps(step) }
+    return Comparison { peak_live, verdict: :no_tuning_helps(step), chart }
   }
 
   scores = List.filled_by(settings.size, at => {
     Score { runtime: played.runs[at].runtime, tally: tallies[at] }
   })
 
-  Comparison { peak_live, verdict: :scored(scores) }
+  Comparison { peak_live, verdict: :scored(scores), chart }
 }
 
 fn Tally.record(edit self, run: Run, bursts: [Burst]) {

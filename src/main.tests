@@ -38,6 +38,17 @@ test "two settings are compared, with figures worked out by hand" with scenarios
     Least lost time   default
     Fastest recovery  none recovered before the trace ended
 
+                0 0.005 s
+    allocation  █▆▃▃▃
+    live data   ▄▆▅▅▅
+    default     ▄▆▇█▇
+                  +++
+    unaided     ▄▆▇█▇
+                  ..!
+
+    A full bar is 1000 B, or an allocation rate of 390.6 KiB/s.
+    Under each heap:  . collecting   + the program assists   ! the program is stalled
+
     """
   with_tool(() => {
     expect run_command("{small} --try default --try unaided") == CommandResult { stdout: expected }
@@ -82,6 +93,23 @@ test "--burst sets the rate that a burst exceeds" with scenarios {
   })
 }
 
+test "a stall of one step shows in the chart of a long trace" with scenarios {
+  with_tool(() => {
+    write_file("trace", trace_csv + "6395ms,0,\n")
+    report = run_command("{small} --try unaided").stdout
+    expect report.contains("\nunaided     █{"▄".repeat(63)}\n            !\n")
+  })
+}
+
+test "a trace that allocates nothing loses nothing" with scenarios {
+  with_tool(() => {
+    write_file("trace", "duration,bytes,kind\n1ms,0,\n")
+    report = run_command(small).stdout
+    expect last_cell(report, "Least lost time") == "all alike"
+    expect report.contains("\nallocation\nlive data\ndefault\n")
+  })
+}
+
 test "every preset is compared if no setting is named" with scenarios {
   with_tool(() => {
     report = run_command(small).stdout
@@ -98,6 +126,12 @@ test "no tuning can help when live data alone exceeds the ceiling" with scenario
     No tuning can help: live data alone exceeds the ceiling at 0.001 s.
     It peaks at 700 bytes, and the ceiling is 699.
     Raise the ceiling, or have the program keep less.
+
+                0 0.005 s
+    allocation  █▆▃▃▃
+    live data   ▅█▇▇▇
+
+    A full bar is 700 B, or an allocation rate of 390.6 KiB/s.
 
     """
   with_tool(() => {

@@ -82,6 +82,8 @@ pub fn Runtime.new(machine: Machine, setting: Setting) -> Runtime {
   Runtime { machine, pacer: Pacer.new(setting, machine.ceiling) }
 }
 
+pub fn Runtime.is_collecting(self) -> Bool { @running is not none }
+
 // Returns the running collection, as far as it has got.
 pub fn Runtime.unfinished(self) -> Collection? { @running?.collection }
 

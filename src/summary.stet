@@ -11,9 +11,11 @@ pub fn report(scenario: Scenario, comparison: Comparison) -> Text {
     :scored(scores) => {
       sections.push(score_table(scores, scenario.bursts.size))
       if scores.size > 1 { sections.push(winners(scores, scenario.bursts.size)) }
+      sections.push(comparison.chart.draw(scenario.machine, scores.map(score => score.name())))
     }
     :no_tuning_helps(step) => {
       sections.push(no_tuning_helps(scenario.machine, comparison.peak_live, step))
+      sections.push(comparison.chart.draw(scenario.machine, []))
     }
   }
 
@@ -56,7 +58,7 @@ fn score_table(scores: [Score], burst_count: Size) -> Text {
     runtime = score.runtime
     lost = runtime.lost.total()
     rows.push([
-      runtime.pacer.setting.name,
+      score.name(),
       size_text(runtime.peak),
       "{time_text(lost)} ({tenths(lost * 100, runtime.clock)}%)",
       time_text(runtime.lost.stalled),
@@ -101,5 +103,5 @@ fn lowest(scores: [Score], measure: fn(Score) -> i128?) -> Text {
   least = scores.filter_map(measure).min() else panic("some setting has a measure")
   best = scores.filter(score => measure(score) == least)
   if best.size == scores.size { return "all alike" }
-  best.map(score => score.runtime.pacer.setting.name).join(" and ")
+  best.map(score => score.name()).join(" and ")
 }
