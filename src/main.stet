@@ -5,7 +5,8 @@ import cli
 import io
 import system
 import ./bursts
-import ./comparison { Scenario }
+import ./comparison { Comparison, Scenario }
+import ./details
 import ./lifetimes
 import ./runtime { Machine }
 import ./setting { Setting }
@@ -15,6 +16,7 @@ import ./workload { Workload }
 
 type PositiveSize = ByteSize where it.bytes >= 1, "must be at least one byte"
 type Pause = Duration where it >= 0s, "can't be negative"
+type View = summary | collections
 
 // Compares settings of a concurrent garbage collector on a trace of allocations.
 data Options {
@@ -25,6 +27,7 @@ data Options {
   pause: Pause = 100us,  // how long the program stops when a collection starts
   settings: List<Text>,  // a setting to compare, such as lean or growth=50,gain=100
   burst: ByteSize?,  // a burst allocates more than this in a second (twice the median by default)
+  view: View = :summary,  // what to print
 }
 
 Options is cli.Cli {
@@ -33,7 +36,9 @@ Options is cli.Cli {
   scan as "--scan SIZE",
   ceiling as "--ceiling SIZE",
   pause as "--pause TIME",
-  settings as "--try SETTING"
+  settings as "--try SETTING",
+  burst as "--burst SIZE",
+  view as "--view"
 }
 
 // The ways that a run can fail. Each one holds the message for the user.
@@ -79,12 +84,29 @@ fn read_scenario(options: Options) -> Scenario {
   Scenario { bursts: bursts.find(workload, threshold), workload, machine }
 }
 
+fn print_view(
+  view: View,
+  scenario: Scenario,
+  compared: Comparison,
+  print: fn([u8]) fails io.Error,
+) {
+  // If no tuning can help, there are no runs to look into, and the summary says why.
+  :scored(scores) = compared.verdict else return print(summary.report(scenario, compared))
+  match view {
+    :summary => print(summary.report(scenario, compared))
+    :collections => for at, score in scores {
+      if at > 0 { print("\n") }
+      print(details.collections(scenario, score))
+    }
+  }
+}
+
 // Returns the exit code.
 fn run(options: Options) -> u8 {
   settings = read_settings(options.settings)
   scenario = read_scenario(options)
   compared = comparison.compare(scenario, settings)
-  io.with_stdout(print => print(summary.report(scenario, compared))) catch e {
+  io.with_stdout(print => print_view(options.view, scenario, compared, print)) catch e {
     fail Failure.write_failed("the output is incomplete: {e.text()}")
   }
 

@@ -110,6 +110,41 @@ test "a trace that allocates nothing loses nothing" with scenarios {
   })
 }
 
+test "each collection is listed with the runway that it had and needed" with scenarios {
+  expected = """
+    default: growth=100,trigger=70,gain=50,margin=20,assist=50
+
+      Start   Live   Heap    Goal  Runway  Needed  Assisted  Stalled  Freed  Timing
+    0.002 s  400 B  700 B  1000 B   300 B   600 B    1.0 ms        0  300 B  late
+    0.004 s  400 B  700 B  1000 B   300 B   600 B    500 us        0    0 B  late so far
+
+    Time   1.6 ms lost: 100 us paused, 1.5 ms assisting, 0 stalled
+    Bytes  1,150 allocated = 550 live + 300 unreclaimed + 300 freed
+    Burst  0.000 s to 0.001 s: not recovered when the trace ended
+
+    unaided: growth=100,trigger=70,gain=50,margin=20,assist=0
+
+      Start   Live   Heap    Goal  Runway  Needed  Assisted  Stalled  Freed  Timing
+    0.002 s  400 B  700 B  1000 B   300 B   600 B         0   2.0 ms  300 B  LATE, STALLED
+
+    Time   2.1 ms lost: 50 us paused, 0 assisting, 2.0 ms stalled
+    Bytes  1,150 allocated = 550 live + 300 unreclaimed + 300 freed
+    Burst  0.000 s to 0.001 s: not recovered when the trace ended
+
+    """
+  with_tool(() => {
+    expect run_command("{small} --try default --try unaided --view collections")
+      == CommandResult { stdout: expected }
+
+    write_file("trace", calm_after_burst)
+    calm = run_command("{small} --try gain=0 --view collections").stdout
+    expect calm.contains("  on time\n") and calm.ends_with(": recovered 4.1 ms later\n")
+
+    roomy = run_command("trace lifetimes --scan 1 --ceiling 1GB --view collections").stdout
+    expect roomy.contains("No collection was needed.")
+  })
+}
+
 test "every preset is compared if no setting is named" with scenarios {
   with_tool(() => {
     report = run_command(small).stdout
@@ -135,7 +170,8 @@ test "no tuning can help when live data alone exceeds the ceiling" with scenario
 
     """
   with_tool(() => {
-    expect run_command("trace lifetimes --scan 100kB --ceiling 699")
+    view = each("", " --view collections")
+    expect run_command("trace lifetimes --scan 100kB --ceiling 699{view}")
       == CommandResult { exit_code: 1, stdout: expected }
 
     fitting = run_command("trace lifetimes --scan 100kB --ceiling 700")

@@ -21,6 +21,10 @@ pub const presets: List<Setting> = [
   Setting { name: "unaided", assist: 0 },
 ]
 
+pub fn Setting.knobs(self) -> Text {
+  "growth={@growth},trigger={@trigger},gain={@gain},margin={@margin},assist={@assist}"
+}
+
 pub data BadSetting { message: Text }
 
 // Reads changes to knobs, separated by commas. The name of a preset may come first.

@@ -18,3 +18,7 @@ test "a mistake says what is allowed" {
     == "growth must be a whole percentage, such as 50"
   expect mistake("assist=101") == "assist can't be over 100"
 }
+
+test "a setting's knobs read back as they are written" (setting: Setting) {
+  expect parse(setting.knobs()) == Setting { ..setting, name: setting.knobs() }
+}

@@ -1,0 +1,76 @@
+// The views that look inside a run. Each plays the trace again, one setting at a time, so that the
+// comparison needn't keep every collection and step in memory.
+import unicode
+import ./comparison { Scenario, Score }
+import ./runtime { Collection, Runtime }
+import ./simulation
+import ./units { position_text, size_text, time_text }
+
+// Lists one setting's collections, and says where its time and its bytes went.
+pub fn collections(scenario: Scenario, score: Score) -> Text {
+  setting = score.runtime.pacer.setting
+  var rows: List<List<Text>> = [
+    ["Start", "Live", "Heap", "Goal", "Runway", "Needed", "Assisted", "Stalled", "Freed", "Timing"],
+  ]
+
+  _ = simulation.simulate(scenario.workload, scenario.machine, [setting], now => {
+    for collection in now.runs[0].tick.finished {
+      rows.push(collection_row(collection, timing(collection)))
+    }
+  })
+
+  if score.runtime.unfinished() is some(collection) {
+    rows.push(collection_row(collection, "{timing(collection)} so far"))
+  }
+
+  listing = if rows.size == 1 {
+    "No collection was needed.\n"
+  } else {
+    unicode.format_table(rows, List.filled(rows[0].size - 1, unicode.Align.right))
+  }
+
+  "{setting.name}: {setting.knobs()}\n\n{listing}\n"
+    + "{totals(score.runtime)}{recoveries(scenario, score)}"
+}
+
+fn timing(collection: Collection) -> Str {
+  if collection.stalled > 0 { return "LATE, STALLED" }
+  if collection.is_late() { "late" } else { "on time" }
+}
+
+fn collection_row(collection: Collection, note: Str) -> List<Text> {
+  [
+    position_text(collection.start_step),
+    size_text(collection.live),
+    size_text(collection.start_heap),
+    size_text(collection.goal),
+    size_text(collection.runway()),
+    size_text(collection.runway_needed()),
+    time_text(collection.assisted),
+    time_text(collection.stalled),
+    size_text(collection.freed),
+    note,
+  ]
+}
+
+fn totals(runtime: Runtime) -> Text {
+  lost = runtime.lost
+  ledger = runtime.ledger
+  "Time   {time_text(lost.total())} lost: {time_text(lost.paused)} paused, "
+    + "{time_text(lost.assisted)} assisting, {time_text(lost.stalled)} stalled\n"
+    + "Bytes  {ledger.allocated.with_commas()} allocated = {ledger.live.with_commas()} live "
+    + "+ {ledger.unreclaimed.with_commas()} unreclaimed + {ledger.freed.with_commas()} freed\n"
+}
+
+fn recoveries(scenario: Scenario, score: Score) -> Text {
+  var text = ""
+  for at, burst in scenario.bursts {
+    text += if score.tally.recovery.times.get(at) is some(time) {
+      "Burst  {burst}: recovered {time_text(time)} later\n"
+    } else {
+      "Burst  {burst}: not recovered when the trace ended\n"
+    }
+  }
+
+  text
+}
