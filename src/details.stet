@@ -1,9 +1,10 @@
 // The views that look inside a run. Each plays the trace again, one setting at a time, so that the
 // comparison needn't keep every collection and step in memory.
+import csv
 import unicode
 import ./comparison { Scenario, Score }
 import ./runtime { Collection, Runtime }
-import ./simulation
+import ./simulation { Run }
 import ./units { position_text, size_text, time_text }
 
 // Lists one setting's collections, and says where its time and its bytes went.
@@ -73,4 +74,40 @@ fn recoveries(scenario: Scenario, score: Score) -> Text {
   }
 
   text
+}
+
+const step_header = "setting,step,clock_us,allocated,live,unreclaimed,freed,heap,trigger,goal,"
+  + "collecting,paused_us,assisted_us,stalled_us\n"
+
+// Prints a CSV row for each step of each setting.
+pub fn steps<E>(scenario: Scenario, scores: [Score], print: fn([u8]) fails E) {
+  print(step_header)
+  var out = csv.Writer.for_programs(',', line_ending: :lf)
+  for score in scores {
+    setting = score.runtime.pacer.setting
+    _ = simulation.simulate(scenario.workload, scenario.machine, [setting], now => {
+      out.write_cell(setting.name)
+      for number in step_row(now.runs[0]) { out.write_cell("{number}") }
+      print(out.take_text())
+    })
+  }
+}
+
+fn step_row(run: Run) -> List<i128> {
+  runtime = run.runtime
+  [
+    runtime.steps - 1,
+    runtime.clock,
+    runtime.ledger.allocated,
+    runtime.ledger.live,
+    runtime.ledger.unreclaimed,
+    runtime.ledger.freed,
+    run.tick.heap,
+    runtime.pacer.trigger,
+    runtime.pacer.goal,
+    if runtime.is_collecting() { 1 } else { 0 },
+    run.tick.lost.paused,
+    run.tick.lost.assisted,
+    run.tick.lost.stalled,
+  ]
 }

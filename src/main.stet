@@ -16,7 +16,7 @@ import ./workload { Workload }
 
 type PositiveSize = ByteSize where it.bytes >= 1, "must be at least one byte"
 type Pause = Duration where it >= 0s, "can't be negative"
-type View = summary | collections
+type View = summary | collections | steps
 
 // Compares settings of a concurrent garbage collector on a trace of allocations.
 data Options {
@@ -98,6 +98,7 @@ fn print_view(
       if at > 0 { print("\n") }
       print(details.collections(scenario, score))
     }
+    :steps => details.steps(scenario, scores, print)
   }
 }
 

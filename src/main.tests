@@ -145,6 +145,27 @@ test "each collection is listed with the runway that it had and needed" with sce
   })
 }
 
+test "each step is printed as CSV" with scenarios {
+  expected = """
+    setting,step,clock_us,allocated,live,unreclaimed,freed,heap,trigger,goal,collecting,paused_us,assisted_us,stalled_us
+    default,0,1000,400,400,0,0,400,700,1000,0,0,0,0
+    default,1,2000,700,700,0,0,700,700,1000,0,0,0,0
+    default,2,3550,850,550,300,0,850,700,1000,1,50,500,0
+    default,3,5050,1000,550,150,300,1000,610,1000,0,0,500,0
+    default,4,6600,1150,550,300,300,850,610,1000,1,50,500,0
+    "gain=0,assist=0",0,1000,400,400,0,0,400,700,1000,0,0,0,0
+    "gain=0,assist=0",1,2000,700,700,0,0,700,700,1000,0,0,0,0
+    "gain=0,assist=0",2,3050,850,550,300,0,850,700,1000,1,50,0,0
+    "gain=0,assist=0",3,4050,1000,550,450,0,1000,700,1000,1,0,0,0
+    "gain=0,assist=0",4,7050,1150,550,300,300,850,820,1000,0,0,0,2000
+
+    """
+  with_tool(() => {
+    expect run_command("{small} --try default --try gain=0,assist=0 --view steps")
+      == CommandResult { stdout: expected }
+  })
+}
+
 test "every preset is compared if no setting is named" with scenarios {
   with_tool(() => {
     report = run_command(small).stdout
@@ -170,7 +191,7 @@ test "no tuning can help when live data alone exceeds the ceiling" with scenario
 
     """
   with_tool(() => {
-    view = each("", " --view collections")
+    view = each("", " --view collections", " --view steps")
     expect run_command("trace lifetimes --scan 100kB --ceiling 699{view}")
       == CommandResult { exit_code: 1, stdout: expected }
 
