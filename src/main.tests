@@ -31,7 +31,7 @@ test "two settings are compared, with figures worked out by hand" with scenarios
     Bursts   0.000 s to 0.001 s
 
     Setting  Peak memory       Lost time  Stalled  Longest pause    Late  Recovery
-    default       1000 B  1.6 ms (24.2%)        0         550 us  2 of 2     never
+    default       1000 B  1.3 ms (20.2%)        0         833 us  2 of 2     never
     unaided       1000 B  2.1 ms (29.1%)   2.0 ms         2.0 ms  1 of 1     never
 
     Least memory      all alike
@@ -116,9 +116,9 @@ test "each collection is listed with the runway that it had and needed" with sce
 
       Start   Live   Heap    Goal  Runway  Needed  Assisted  Stalled  Freed  Timing
     0.002 s  400 B  700 B  1000 B   300 B   600 B    1.0 ms        0  300 B  late
-    0.004 s  400 B  700 B  1000 B   300 B   600 B    500 us        0    0 B  late so far
+    0.004 s  400 B  700 B  1000 B   300 B   600 B    167 us        0    0 B  late so far
 
-    Time   1.6 ms lost: 100 us paused, 1.5 ms assisting, 0 stalled
+    Time   1.3 ms lost: 100 us paused, 1.2 ms assisting, 0 stalled
     Bytes  1,150 allocated = 550 live + 300 unreclaimed + 300 freed
     Burst  0.000 s to 0.001 s: not recovered when the trace ended
 
@@ -150,9 +150,9 @@ test "each step is printed as CSV" with scenarios {
     setting,step,clock_us,allocated,live,unreclaimed,freed,heap,trigger,goal,collecting,paused_us,assisted_us,stalled_us
     default,0,1000,400,400,0,0,400,700,1000,0,0,0,0
     default,1,2000,700,700,0,0,700,700,1000,0,0,0,0
-    default,2,3550,850,550,300,0,850,700,1000,1,50,500,0
-    default,3,5050,1000,550,150,300,1000,610,1000,0,0,500,0
-    default,4,6600,1150,550,300,300,850,610,1000,1,50,500,0
+    default,2,3217,850,550,300,0,850,700,1000,1,50,167,0
+    default,3,5050,1000,550,150,300,1000,610,1000,0,0,833,0
+    default,4,6267,1150,550,300,300,850,610,1000,1,50,167,0
     "gain=0,assist=0",0,1000,400,400,0,0,400,700,1000,0,0,0,0
     "gain=0,assist=0",1,2000,700,700,0,0,700,700,1000,0,0,0,0
     "gain=0,assist=0",2,3050,850,550,300,0,850,700,1000,1,50,0,0

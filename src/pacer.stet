@@ -47,15 +47,31 @@ pub fn Pacer.learn(edit self, live: Size, runway_needed: i128) {
   @goal = goal
 }
 
-// Returns how long the program has to scan in this step, for the collection to end within the goal
-// if allocation goes on at this rate. `scan_left` is how long the collector would take alone.
-pub fn Pacer.assist_time(self, scan_left: Micros, heap: Size, allocating: Size) -> Micros {
+// How far a collection has got. The times are for the collector scanning alone.
+pub data Progress {
+  scan_time: Micros,
+  scan_left: Micros,
+  runway: Size,
+  runway_left: Size,  // after this step's allocation
+}
+
+// Returns how much of the scan may be left after this step. None of it is due in the first quarter
+// of the runway, and then it falls due evenly. Going by the runway that's used, and not by the rate
+// of the moment, lets the collector's lead absorb a noisy trace's spikes.
+fn Progress.scan_allowance(self, allocating: Size) -> Micros {
+  if @runway_left < allocating { return 0 }  // One more step like this would pass the goal.
+  paced = @runway - @runway / 4
+  if @runway_left >= paced { return @scan_time }
+  @scan_time.mul_div(@runway_left, paced, :floor) else panic("a part of the scan fits")
+}
+
+// Returns how long the program has to scan in this step, to keep the collection on schedule.
+pub fn Pacer.assist_time(self, progress: Progress, allocating: Size) -> Micros {
   // The program gives no more of its time than the setting allows.
   claim result >= 0 and result * 100 <= @setting.assist * (result + step_micros)
 
   if allocating == 0 { return 0 }
-  steps_left = max((@goal - heap) / allocating, 1)
-  shortfall = (scan_left + steps_left - 1) / steps_left - step_micros
+  shortfall = progress.scan_left - step_micros - progress.scan_allowance(allocating)
   if shortfall <= 0 { return 0 }
 
   wanted = (shortfall + 1) / 2  // The collector goes on scanning while the program helps.

@@ -34,15 +34,21 @@ test "the trigger settles where a steady program needs it" {
   expect (pacer.trigger - 140 * mb).abs() < 1000
 }
 
-test "the program makes up what the collector can't scan before the goal" {
-  // At 1 MB a step, the goal of 200 MB is ten steps away.
-  pacer = taught("assist=100", 0)
-  expect pacer.assist_time(10_000, 190 * mb, mb) == 0
-  expect pacer.assist_time(16_000, 190 * mb, mb) == 300
-  expect pacer.assist_time(16_000, 190 * mb, 0) == 0
+// A scan of 30 ms with a runway of 400 bytes, so that 100 us fall due with each of the last 300.
+fn assist(knobs: Str, scan_left: Micros, runway_left: Size, allocating: Size = 10) -> Micros {
+  progress = Progress { scan_time: 30_000, scan_left, runway: 400, runway_left }
+  taught(knobs, 0).assist_time(progress, allocating)
+}
 
-  // Past the goal, all that's left is due at once.
-  expect pacer.assist_time(16_000, 210 * mb, mb) == 7500
-  expect taught("assist=75", 0).assist_time(16_000, 210 * mb, mb) == 3000
-  expect taught("assist=0", 0).assist_time(16_000, 210 * mb, mb) == 0
+test "the program makes up what the collector is behind by" {
+  expect assist("assist=100", 30_000, 300) == 0
+  expect assist("assist=100", 11_000, 100) == 0
+  expect assist("assist=100", 11_600, 100) == 300
+  expect assist("assist=100", 11_600, 100, allocating: 0) == 0
+}
+
+test "at the goal all that's left is due, as far as the setting allows" {
+  expect assist("assist=100", 16_000, each(0, 9)) == 7500
+  expect assist("assist=75", 16_000, 0) == 3000
+  expect assist("assist=0", 16_000, 0) == 0
 }

@@ -3,7 +3,7 @@
 // The collector has a core of its own. A collection scans what was live when it started, and then
 // frees what was dead at that time.
 import ./heap { Ledger }
-import ./pacer { Pacer }
+import ./pacer { Pacer, Progress }
 import ./setting { Setting }
 import ./units { Micros, step_micros }
 
@@ -180,14 +180,20 @@ fn Runtime.stall(edit self) -> Collection {
 fn Runtime.work(edit self, born: Size) {
   proved require @has_room(born)
 
-  heap_before = @ledger.used()
   @ledger.allocate(born)
   @peak = max(@peak, @ledger.used())
   @steps += 1
   @clock += step_micros
 
   edit running = @running else return
-  assist = @pacer.assist_time(running.scan_left, heap_before, born)
+  progress = Progress {
+    scan_time: running.collection.scan_time,
+    scan_left: running.scan_left,
+    runway: running.collection.runway(),
+    runway_left: max(running.collection.goal - @ledger.used(), 0),
+  }
+
+  assist = @pacer.assist_time(progress, born)
   running.scan_left -= step_micros + 2 * assist  // Both cores scan during an assist.
   running.collection.peak = @ledger.used()
   running.collection.assisted += assist

@@ -25,15 +25,22 @@ test "a collection that starts in time costs only its pause" {
 }
 
 test "assists finish a late collection within its goal" {
-  // The runway lasts two steps, and the scan would take four.
+  // The runway lasts two steps, and the scan would take four. After the first, 150 of the 225
+  // paced bytes are left, so 2666 us of the scan may be.
   var runtime = warmed_up("trigger=70")
-  expect runtime.step(0, 150).lost == Lost { paused: 50, assisted: 500 }
+  expect runtime.step(0, 150).lost == Lost { paused: 50, assisted: 167 }
 
   tick = runtime.step(150, 150)
-  expect tick.lost == Lost { assisted: 500 } and tick.heap == 1000
+  expect tick.lost == Lost { assisted: 833 } and tick.heap == 1000
   [collection] = tick.finished else panic("it ends with the runway")
   expect collection.is_late()
   expect (collection.runway(), collection.runway_needed()) == (300, 600)
+}
+
+test "an early spike needs no assist if the runway is long enough" {
+  var runtime = warmed_up("trigger=70")
+  for born in [100, 10, 10, 10] { _ = runtime.step(0, born) }
+  expect runtime.ledger.collections_finished == 1 and runtime.lost == Lost { paused: 50 }
 }
 
 test "without assists, the program stalls at the ceiling for the rest of the scan" {
