@@ -19,6 +19,10 @@ type Pause = Duration where it >= 0s, "can't be negative"
 type View = summary | collections | steps
 
 // Compares settings of a concurrent garbage collector on a trace of allocations.
+//
+// A SETTING is a preset, changes to knobs in percent, or both, as in lean,gain=100.
+// Presets: default, fixed, eager, lean, roomy and unaided. Without --try, all are compared.
+// Knobs: growth, trigger, gain, margin and assist.
 data Options {
   trace: cli.File,  // CSV with the columns duration, bytes and kind
   lifetimes: cli.File,  // CSV with the columns kind, percent and lifetime

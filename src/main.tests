@@ -200,6 +200,38 @@ test "no tuning can help when live data alone exceeds the ceiling" with scenario
   })
 }
 
+test "the help names every preset" with scenarios {
+  with_tool(() => {
+    help = run_command("--help").stdout
+    expect setting.presets.all(preset => help.contains(" {preset.name}"))
+  })
+}
+
+// Sizes of every magnitude, up to the largest that is accepted.
+type Power = Int where 0 <= it <= 56
+
+test "each view prints for extreme sizes, speeds and settings" (
+  kept: Power,
+  scan: Power,
+  ceiling: Power,
+  pause_hours: u16,
+  knobs: Setting,
+  view: View,
+) with scenarios {
+  // Half of the bytes stay, and a quarter come on each of two steps and die at once.
+  half = (1 << kept) / 2
+  quarter = half / 2
+  command = "trace lifetimes --scan {1 << scan} --ceiling {1 << ceiling} --pause {pause_hours}h "
+    + "--try {knobs.knobs()} --try default --view {view.name}"
+  with_tool(() => {
+    write_file("trace", "duration,bytes,kind\n1ms,{half},cache\n2ms,{quarter * 2},scratch\n")
+    result = run_command(command)
+    is_hopeless = half + quarter > 1 << ceiling
+    expect result.stderr == "" and result.exit_code == if is_hopeless { 1 } else { 0 }
+    expect result.stdout.contains("No tuning can help") == is_hopeless
+  })
+}
+
 test "bad input is refused, with its place" with scenarios {
   with_tool(() => {
     expect run_command("x lifetimes --scan 1 --ceiling 1") == refusal("x: no such file or folder")

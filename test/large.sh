@@ -1,0 +1,37 @@
+#!/bin/sh
+# Runs a long, noisy trace through each view of the built program, $PROGRAM.
+set -eu
+
+lifetimes=$(dirname "$0")/../examples/lifetimes.csv
+
+# Ten minutes in rows of 2 ms, with a burst at the start of each minute.
+awk 'BEGIN {
+  print "duration,bytes,kind"
+  print "1s,60MiB,cache"
+  for (row = 0; row < 300000; row++) {
+    bytes = 100000 + (row * 7919) % 200000
+    if (row % 30000 < 250) print "2ms," bytes * 10 ",upload"
+    else print "2ms," bytes ",request"
+  }
+}' > trace.csv
+total=$(awk -F, 'NR > 2 { sum += $2 } END { printf "%.0f", sum + 60 * 1048576 }' trace.csv)
+
+gcpace() { "$PROGRAM" trace.csv "$lifetimes" --scan 400MB --ceiling 400MB "$@"; }
+
+gcpace > summary
+grep -q '^Bursts .* and 7 more$' summary
+
+gcpace --try unaided --view collections > collections
+grep -q 'LATE, STALLED' collections
+
+# Checks the rules on every step, from the printed numbers alone.
+gcpace --try unaided --view steps > steps.csv
+awk -F, -v total="$total" '
+  function fail(rule) { print "line " NR ": " rule; failed = 1; exit 1 }
+  NR == 1 { next }
+  $4 != $5 + $6 + $7 { fail("bytes are missing") }
+  $8 > 400000000 { fail("the heap is over the ceiling") }
+  $3 != clock + 1000 + $12 + $13 + $14 { fail("time is missing") }
+  { clock = $3; allocated = $4 }
+  END { if (!failed && (NR != 601001 || allocated != total)) fail("the trace was cut short") }
+' steps.csv
