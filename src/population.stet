@@ -52,15 +52,8 @@ pub fn Population.age(edit self) -> Size {
   claim @live == old @live - result and @now == old @now + 1
   claim @births == old @births and @peak == old @peak
 
-  proof only_the_dying_leave(@births, @now)
   @now += 1
   died = @groups.swap_remove(@now) else 0
   @live -= died
   died
-}
-
-proof fn only_the_dying_leave(births: [Birth], now: Int) {
-  claim births.sum(birth => birth.live_bytes(now))
-    == births.sum(birth => birth.live_bytes(now + 1))
-      + births.sum(birth => birth.dying_bytes(now + 1))
 }

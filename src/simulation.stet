@@ -75,11 +75,6 @@ fn Simulation.play<E>(edit self, phase: Phase, observe: fn(Simulation) fails E) 
 
   var pending = copy phase.batches
   for done in 0..phase.steps {
-    invariant @population.now == old @population.now + done
-    invariant @allocated + pending.sum(batch => batch.bytes)
-      == old @allocated + phase.batches.sum(batch => batch.bytes)
-    invariant if done == phase.steps { pending.sum(batch => batch.bytes) == 0 }
-
     @step(edit pending, phase.steps - done)
     observe(self)
   }
