@@ -90,7 +90,8 @@ fn winners(scores: [Score], burst_count: Size) -> Text {
 
 // Recovering from more bursts comes before recovering quickly.
 fn fastest_recovery(scores: [Score]) -> Text {
-  most = scores.map(score => score.tally.recovery.times.size).max() else 0
+  most = scores.map(score => score.tally.recovery.times.size).max()
+    else panic("there are settings to compare")
   if most == 0 { return "none recovered before the trace ended" }
   lowest(scores, score => {
     times = score.tally.recovery.times
