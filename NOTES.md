@@ -23,3 +23,29 @@ SPEC.md is a short brief, so these were decided here. Each changes the numbers i
 6. The program stalls only when its next allocation doesn't fit, and assists no more than its
    setting allows.
 7. No time goes missing: elapsed time is useful work plus pauses, assists and stalls.
+
+## Other rules
+- A lifetime is rounded up to whole milliseconds, and is at least one.
+- A kind's percents have up to four decimal places. A row's bytes are divided among them first, and
+  each part is then spread over the row's steps, with any odd bytes coming last.
+- A step goes in this order: objects die, a collection starts if the allocation would pass the
+  trigger, the program stalls if it must, allocates, works and assists, and a finished scan frees.
+- Freeing takes no time. An assisting program scans as fast as the collector, and a stalled one
+  only waits.
+- The goal is at least 4 MiB, unless the ceiling is lower, and is never above the ceiling.
+- No scanning is due in the first quarter of the runway, and then it falls due evenly as the runway
+  is used. All of it is due once another step like the latest would pass the goal. A step that
+  allocates nothing never assists.
+- Only allocation past the trigger, or a heap that's already past it, starts a collection. There's no
+  timer, so a program that goes idle after a burst may never recover.
+- Fast rows are one burst only if they're adjacent. Recovery from a burst goes on through later ones.
+- Recovering from more bursts ranks above recovering quickly. Winners go by exact figures, and every
+  setting that ties is named.
+- Places in a report are in the trace's time, which is the same under every setting. Lost time,
+  recovery and `clock_us` are elapsed time.
+- A collection that's still running when the trace ends is counted, and is late if it's late so far.
+- A column of the chart shows the worst of its steps.
+- In the steps view, `heap` is taken just after the step's allocation, and the other columns at the
+  step's end.
+- If no tuning can help, every view prints the summary that says so.
+- A size, and a trace's total, may be up to 64 PiB. A duration or a lifetime may be up to 292 years.
