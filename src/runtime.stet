@@ -99,7 +99,9 @@ pub fn Runtime.step(edit self, died: Size, born: Size) -> Tick {
   claim @pacer.setting == old @pacer.setting
 
   // The program stalls only when its allocation doesn't fit.
-  claim if old @ledger.used() + born <= @machine.ceiling { result.lost.stalled == 0 }
+  claim if old @ledger.live + old @ledger.unreclaimed + born <= @machine.ceiling {
+    result.lost.stalled == 0
+  }
 
   // It gives no more of its time to assists than the setting allows.
   claim result.lost.assisted * 100 <= @pacer.setting.assist * (result.lost.assisted + step_micros)
