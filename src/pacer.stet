@@ -70,6 +70,11 @@ pub fn Pacer.assist_time(self, progress: Progress, allocating: Size) -> Micros {
   // The program gives no more of its time than the setting allows.
   claim result >= 0 and result * 100 <= @setting.assist * (result + step_micros)
 
+  // It never helps with more of the scan than the collector would leave, but for rounding.
+  claim if result > 0 and progress.scan_time >= 0 {
+    2 * result <= progress.scan_left - step_micros + 1
+  }
+
   if allocating == 0 { return 0 }
   shortfall = progress.scan_left - step_micros - progress.scan_allowance(allocating)
   if shortfall <= 0 { return 0 }

@@ -50,6 +50,27 @@ pub fn Collection.runway_needed(self) -> i128 {
   @demand * scan_steps / @steps
 }
 
+// How much scanning has been done by this time. The collector starts after the pause, and an assist
+// adds as much again as it lasts.
+pub spec fn Collection.scanned_by(self, time: Int, machine: Machine) -> Int {
+  time - @started - machine.pause_micros + @assisted
+}
+
+// The scan time is what the live data takes at the machine's speed, rounded up to a microsecond.
+spec fn Collection.has_right_scan_time(self, machine: Machine) -> Bool {
+  (@scan_time - 1) * machine.scan_speed < @live * 1_000_000 <= @scan_time * machine.scan_speed
+}
+
+// A collection lasts until its scan is done, and at most to the end of that step. If the program
+// was waiting for it, it ends at once.
+pub spec fn Collection.took_its_time(self, machine: Machine) -> Bool {
+  scanned = @scanned_by(@ended, machine)
+  @has_right_scan_time(machine)
+    and @assisted >= 0
+    and @stalled >= 0
+    and @scan_time <= scanned <= @scan_time + if @stalled > 0 { 0 } else { step_micros }
+}
+
 // What happened in one step.
 pub data Tick {
   heap: Size = 0,  // just after the step's allocation
@@ -58,6 +79,16 @@ pub data Tick {
 }
 
 data Running { collection: Collection, scan_left: Micros }
+
+spec fn Running.is_on_the_clock(self, clock: Int, machine: Machine) -> Bool {
+  @collection.has_right_scan_time(machine)
+    and @collection.assisted >= 0
+    and @collection.stalled >= 0
+    and @collection.started + machine.pause_micros <= clock
+    and @scan_left == @collection.scan_time - @collection.scanned_by(clock, machine)
+    and @scan_left >= -step_micros
+    and (@collection.stalled == 0 or @scan_left == 0)
+}
 
 pub type Runtime {
   pub readonly machine: Machine,
@@ -75,11 +106,21 @@ pub type Runtime {
   // No time goes missing.
   claim @clock == @steps * step_micros + @lost.paused + @lost.assisted + @lost.stalled
 
+  // Each collection costs one pause, and no lost time is negative.
+  claim @lost.paused == @ledger.collections_started * @machine.pause_micros
+  claim @lost.assisted >= 0 and @lost.stalled >= 0
+
+  claim if @running is some(running) { running.is_on_the_clock(@clock, @machine) }
   claim (@running is none) == (@ledger.condemned is none)
   claim @pacer.ceiling == @machine.ceiling
 
 pub fn Runtime.new(machine: Machine, setting: Setting) -> Runtime {
   Runtime { machine, pacer: Pacer.new(setting, machine.ceiling) }
+}
+
+// A step doesn't end with a collection running that has nothing left to scan.
+pub spec fn Runtime.is_between_steps(self) -> Bool {
+  if @running is some(running) { running.scan_left > 0 }
 }
 
 pub fn Runtime.is_collecting(self) -> Bool { @running is not none }
@@ -91,6 +132,9 @@ pub fn Runtime.unfinished(self) -> Collection? { @running?.collection }
 pub fn Runtime.step(edit self, died: Size, born: Size) -> Tick {
   // Room can be made under any setting, as long as the live data fits.
   proved require died <= @ledger.live and @ledger.live - died + born <= @machine.ceiling
+  proved require @is_between_steps()
+
+  claim @is_between_steps()
 
   // The collector has no effect on what is live.
   claim @ledger.live == old @ledger.live - died + born
@@ -99,14 +143,24 @@ pub fn Runtime.step(edit self, died: Size, born: Size) -> Tick {
   claim @pacer.setting == old @pacer.setting
 
   // The program stalls only when its allocation doesn't fit.
-  claim if old @ledger.live + old @ledger.unreclaimed + born <= @machine.ceiling {
-    result.lost.stalled == 0
+  spec fits = (old @ledger).used() + born <= (old @machine).ceiling
+  claim if fits { result.lost.stalled == 0 }
+
+  // Then it does stall, unless there's nothing to scan.
+  claim if not fits and (old @running is not none or died < old @ledger.live) {
+    result.lost.stalled > 0
   }
+
+  // A stall lasts for just the rest of the scans that it waits for.
+  claim result.lost.stalled == result.finished.sum(collection => collection.stalled)
+  claim every collection in result.finished { collection.took_its_time(@machine) }
 
   // It gives no more of its time to assists than the setting allows.
   claim result.lost.assisted * 100 <= @pacer.setting.assist * (result.lost.assisted + step_micros)
+  claim if born == 0 { result.lost.assisted == 0 }
 
-  // The tick reports all the time that was lost.
+  // The tick reports all the time that was lost, and none is ever given back.
+  claim result.lost.paused >= 0 and result.lost.assisted >= 0 and result.lost.stalled >= 0
   claim @lost.paused == old @lost.paused + result.lost.paused
   claim @lost.assisted == old @lost.assisted + result.lost.assisted
   claim @lost.stalled == old @lost.stalled + result.lost.stalled
@@ -169,18 +223,22 @@ fn Runtime.start_collection(edit self, demand: Size) {
 
 // Stops the program until the running collection has finished.
 fn Runtime.stall(edit self) -> Collection {
-  proved require @running is not none
+  proved require @running is some(running) and running.scan_left >= 0
 
   edit running = @running else panic("a collection is running")
   running.collection.stalled += running.scan_left
   @lost.stalled += running.scan_left
   @clock += running.scan_left
+  running.scan_left = 0
   @finish_collection()
 }
 
 // Allocates, and then does a millisecond of useful work and any assist that is due.
 fn Runtime.work(edit self, born: Size) {
   proved require @has_room(born)
+  proved require if @running is some(running) {
+    running.scan_left >= 0 and running.collection.stalled == 0
+  }
 
   @ledger.allocate(born)
   @peak = max(@peak, @ledger.used())

@@ -64,6 +64,13 @@ test "objects that died during a collection can take a second one to free" {
   expect tick.heap == 1000 and tick.lost == Lost { paused: 50, stalled: 5000 }
 }
 
+test "a full heap with nothing live costs just the pause, and one live byte costs its scan" {
+  (live, stalled) = each((0, 0), (1, 10))
+  var runtime = Runtime.new(small, setting.parse("trigger=100"))
+  _ = runtime.step(0, 1000)
+  expect runtime.step(1000 - live, 1).lost == Lost { paused: 50, stalled }
+}
+
 test "a collection that overruns its goal is late, even if it costs no time" {
   machine = Machine { scan_speed: 1 << 30, ceiling: 1 << 30, pause_micros: 0 }
   var runtime = Runtime.new(machine, Setting {})

@@ -29,7 +29,8 @@ pub type Simulation {
   }
 
 spec fn is_in_step(runtime: Runtime, machine: Machine, population: Population, total: Int) -> Bool {
-  runtime.machine == machine
+  runtime.is_between_steps()
+    and runtime.machine == machine
     and runtime.steps == population.now
     and runtime.ledger.live == population.live
     and runtime.ledger.allocated == total
