@@ -99,9 +99,15 @@ pub type Runtime {
   pub readonly clock: Micros = 0,
   pub readonly lost: Lost = Lost {},
   pub readonly peak: Size = 0,
+  pub readonly heaps: ProofOnly<List<Size>> = proof_only([]),  // each step's `Tick.heap`
 }
   // The heap never exceeds the ceiling, or the peak that is reported.
   claim @ledger.live + @ledger.unreclaimed <= @peak <= @machine.ceiling
+
+  // The peak is the largest heap that any step had.
+  claim @heaps.size == @steps
+  claim every heap in @heaps { heap <= @peak }
+  claim if @steps == 0 { @peak == 0 } else { @heaps.has(@peak) }
 
   // No time goes missing.
   claim @clock == @steps * step_micros + @lost.paused + @lost.assisted + @lost.stalled
@@ -141,6 +147,21 @@ pub fn Runtime.step(edit self, died: Size, born: Size) -> Tick {
   claim @ledger.allocated == old @ledger.allocated + born
   claim @steps == old @steps + 1 and @machine == old @machine
   claim @pacer.setting == old @pacer.setting
+
+  // The tick's heap is what was there and what was allocated, less what was freed before the step's
+  // work began. So it holds all the live data, and the heap hasn't grown since.
+  spec work_began = old @clock + result.lost.paused + result.lost.stalled
+  claim result.heap
+    == (old @ledger).used()
+      + born
+      - result.finished.sum(collection => if collection.ended <= work_began {
+        collection.freed
+      } else {
+        0
+      })
+
+  claim @ledger.used() <= result.heap <= @peak
+  claim @heaps == old @heaps + [result.heap]
 
   // The program stalls only when its allocation doesn't fit.
   spec fits = (old @ledger).used() + born <= (old @machine).ceiling
@@ -242,6 +263,7 @@ fn Runtime.work(edit self, born: Size) {
 
   @ledger.allocate(born)
   @peak = max(@peak, @ledger.used())
+  @heaps = proof_only(@heaps + [@ledger.used()])
   @steps += 1
   @clock += step_micros
 

@@ -28,6 +28,11 @@ pub type Simulation {
     every run in @runs { is_in_step(run.runtime, @machine, @population, @allocated) }
   }
 
+  // A run's tick is that of its latest step.
+  claim every run in @runs {
+    run.runtime.steps == 0 or run.runtime.heaps.last() == run.tick.heap
+  }
+
 spec fn is_in_step(runtime: Runtime, machine: Machine, population: Population, total: Int) -> Bool {
   runtime.is_between_steps()
     and runtime.machine == machine
