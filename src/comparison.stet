@@ -12,7 +12,6 @@ pub data Scenario { workload: Workload, machine: Machine, bursts: List<Burst> }
 
 // What is measured step by step, beyond the runtime's own totals.
 pub data Tally {
-  finished_late: Size = 0,
   longest_pause: Micros = 0,  // the most time that one step lost
   recovery: Recovery = Recovery.new(),
 }
@@ -20,12 +19,6 @@ pub data Tally {
 pub data Score { runtime: Runtime, tally: Tally }
 
 pub fn Score.name(self) -> Text { @runtime.pacer.setting.name }
-
-// This counts a collection that was already late when the trace ended.
-pub fn Score.late_collections(self) -> Size {
-  is_running_late = @runtime.unfinished() is some(collection) and collection.is_late()
-  @tally.finished_late + if is_running_late { 1 } else { 0 }
-}
 
 pub type Verdict =
   | scored(List<Score>)
@@ -57,7 +50,6 @@ pub fn compare(scenario: Scenario, settings: [Setting]) -> Comparison {
 }
 
 fn Tally.record(edit self, run: Run, bursts: [Burst]) {
-  @finished_late += run.tick.finished.count(collection => collection.is_late())
   @longest_pause = max(@longest_pause, run.tick.lost.total())
   @recovery.record(bursts, run.runtime.steps, run.runtime.clock, run.tick.finished)
 }

@@ -99,7 +99,11 @@ pub type Runtime {
   pub readonly clock: Micros = 0,
   pub readonly lost: Lost = Lost {},
   pub readonly peak: Size = 0,
-  pub readonly heaps: ProofOnly<List<Size>> = proof_only([]),  // each step's `Tick.heap`
+  finished_late: Size = 0,
+
+  // What the ticks have reported so far, as the claims remember it.
+  pub readonly heaps: ProofOnly<List<Size>> = proof_only([]),
+  pub readonly finished: ProofOnly<List<Collection>> = proof_only([]),
 }
   // The heap never exceeds the ceiling, or the peak that is reported.
   claim @ledger.live + @ledger.unreclaimed <= @peak <= @machine.ceiling
@@ -116,7 +120,35 @@ pub type Runtime {
   claim @lost.paused == @ledger.collections_started * @machine.pause_micros
   claim @lost.assisted >= 0 and @lost.stalled >= 0
 
-  claim if @running is some(running) { running.is_on_the_clock(@clock, @machine) }
+  // Only one collection runs at a time: each has ended before any later one starts.
+  claim every later in 0..@finished.size {
+    every earlier in 0..later { @finished[earlier].ended <= @finished[later].started }
+  }
+
+  claim every collection in @finished {
+    collection.ended <= if @running is some(running) { running.collection.started } else { @clock }
+  }
+
+  // Each one frees what was dead when it started, once it has scanned what was live.
+  claim every collection in @finished {
+    collection.freed == collection.start_heap - collection.live
+      and collection.took_its_time(@machine)
+  }
+
+  // Each one is counted once, and between them they account for all that was freed or lost.
+  claim @finished.size == @ledger.collections_finished
+  claim @finished_late == @finished.count(collection => collection.is_late())
+  claim @ledger.freed == @finished.sum(collection => collection.freed)
+  claim @lost.assisted
+    == @finished.sum(collection => collection.assisted) + (@running?.collection.assisted else 0)
+  claim @lost.stalled
+    == @finished.sum(collection => collection.stalled) + (@running?.collection.stalled else 0)
+
+  claim if @running is some(running) {
+    running.is_on_the_clock(@clock, @machine)
+      and @ledger.condemned == running.collection.start_heap - running.collection.live
+  }
+
   claim (@running is none) == (@ledger.condemned is none)
   claim @pacer.ceiling == @machine.ceiling
 
@@ -133,6 +165,24 @@ pub fn Runtime.is_collecting(self) -> Bool { @running is not none }
 
 // Returns the running collection, as far as it has got.
 pub fn Runtime.unfinished(self) -> Collection? { @running?.collection }
+
+// Every collection that has started, in order.
+pub spec fn Runtime.collections(self) -> [Collection] {
+  claim result.size == @ledger.collections_started
+
+  if @running is some(running) { @finished + [running.collection] } else { @finished }
+}
+
+// This counts a running collection that is late already.
+pub fn Runtime.late_collections(self) -> Size {
+  claim result == @collections().count(collection => collection.is_late())
+
+  // A setting that held the program up never looks as if it was always on time.
+  claim if @lost.assisted + @lost.stalled > 0 { result > 0 }
+
+  is_running_late = @unfinished() is some(collection) and collection.is_late()
+  @finished_late + if is_running_late { 1 } else { 0 }
+}
 
 // Runs one step, in which the program lets go of some bytes and then allocates others.
 pub fn Runtime.step(edit self, died: Size, born: Size) -> Tick {
@@ -162,6 +212,9 @@ pub fn Runtime.step(edit self, died: Size, born: Size) -> Tick {
 
   claim @ledger.used() <= result.heap <= @peak
   claim @heaps == old @heaps + [result.heap]
+
+  // The tick lists just the collections that ended in this step.
+  claim @finished == old @finished + result.finished
 
   // The program stalls only when its allocation doesn't fit.
   spec fits = (old @ledger).used() + born <= (old @machine).ceiling
@@ -284,7 +337,7 @@ fn Runtime.work(edit self, born: Size) {
 }
 
 fn Runtime.finish_collection(edit self) -> Collection {
-  proved require @running is not none
+  proved require @running is some(running) and running.scan_left <= 0
 
   running = @running.take() else panic("a collection is running")
   collection = Collection {
@@ -293,6 +346,8 @@ fn Runtime.finish_collection(edit self) -> Collection {
     freed: @ledger.finish_collection(),
   }
 
+  if collection.is_late() { @finished_late += 1 }
+  @finished = proof_only(@finished + [collection])
   @pacer.learn(collection.live, collection.runway_needed())
   collection
 }

@@ -63,7 +63,7 @@ fn score_table(scores: [Score], burst_count: Size) -> Text {
       "{time_text(lost)} ({tenths(lost * 100, runtime.clock)}%)",
       time_text(runtime.lost.stalled),
       time_text(score.tally.longest_pause),
-      "{score.late_collections()} of {runtime.ledger.collections_started}",
+      "{runtime.late_collections()} of {runtime.ledger.collections_started}",
       recovery_text(score.tally.recovery.times, burst_count),
     ])
   }
