@@ -161,6 +161,11 @@ pub spec fn Runtime.is_between_steps(self) -> Bool {
   if @running is some(running) { running.scan_left > 0 }
 }
 
+// Room can be made under any setting, as long as the live data fits.
+pub spec fn Runtime.can_step(self, died: Int, born: Int) -> Bool {
+  @is_between_steps() and died <= @ledger.live and @ledger.live - died + born <= @machine.ceiling
+}
+
 pub fn Runtime.is_collecting(self) -> Bool { @running is not none }
 
 // Returns the running collection, as far as it has got.
@@ -186,9 +191,7 @@ pub fn Runtime.late_collections(self) -> Size {
 
 // Runs one step, in which the program lets go of some bytes and then allocates others.
 pub fn Runtime.step(edit self, died: Size, born: Size) -> Tick {
-  // Room can be made under any setting, as long as the live data fits.
-  proved require died <= @ledger.live and @ledger.live - died + born <= @machine.ceiling
-  proved require @is_between_steps()
+  proved require @can_step(died, born)
 
   claim @is_between_steps()
 

@@ -1,7 +1,10 @@
 // Plays a trace under several settings side by side. They share one population of objects, since
 // each step is the same useful work under all of them, however long it takes.
+part proofs/spreading
+
+import ./demand
 import ./lifetimes { Batch }
-import ./population { Population, StepCount }
+import ./population { Birth, Population, StepCount }
 import ./runtime { Machine, Runtime, Tick }
 import ./setting { Setting }
 import ./workload { Phase, Workload }
@@ -10,6 +13,7 @@ import ./workload { Phase, Workload }
 pub data Run { runtime: Runtime, tick: Tick = Tick {} }
 
 pub type Simulation {
+  pub readonly trace: ProofOnly<List<Phase>>,
   pub readonly machine: Machine,
   pub readonly population: Population = Population.new(),
   pub readonly allocated: Size = 0,
@@ -20,7 +24,13 @@ pub type Simulation {
   pub readonly first_excess: Size? = none,
   pub readonly runs: List<Run>,
 }
+  // The population has had just the trace's allocations, each with its own time and lifetime.
+  claim @population.births == demand.births_until(@trace, @population.now)
+  claim @population.live == demand.live_at(@trace, @population.now)
+  claim @population.peak == demand.most_live(@trace, @population.now)
+
   // The runs stop just when live data alone exceeds the ceiling.
+  claim if @first_excess is some(step) { demand.is_first_excess(@trace, step, @machine.ceiling) }
   claim (@first_excess is not none) == (@population.peak > @machine.ceiling)
 
   // Until then every run keeps up, and its live bytes are those whose lifetime isn't over.
@@ -55,16 +65,19 @@ pub fn simulate<E>(
   }
 
   claim if succeeds {
-    result.machine == machine and result.runs.size == settings.size
+    result.trace == workload.phases
+      and result.machine == machine
+      and result.runs.size == settings.size
   }
 
   runs = settings.map(setting => Run { runtime: Runtime.new(machine, setting) })
-  var simulation = Simulation { machine, runs }
+  var simulation = Simulation { trace: proof_only(workload.phases), machine, runs }
   for at, phase in workload.phases {
     invariant simulation.population.now == workload.phases[..at].sum(phase => phase.steps)
     invariant simulation.allocated
       == workload.phases[..at].sum(phase => phase.batches.sum(batch => batch.bytes))
 
+    proof demand.phases_follow_on(workload.phases, at)
     simulation.play(phase, observe)
   }
 
@@ -72,26 +85,36 @@ pub fn simulate<E>(
 }
 
 fn Simulation.play<E>(edit self, phase: Phase, observe: fn(Simulation) fails E) {
+  proved require demand.comes_next(@trace, @population.now, phase)
+
   claim if succeeds {
     @allocated == old @allocated + phase.batches.sum(batch => batch.bytes)
   }
 
   claim if succeeds { @population.now == old @population.now + phase.steps }
-  claim @machine == old @machine and @runs.size == old @runs.size
+  claim @trace == old @trace and @machine == old @machine and @runs.size == old @runs.size
 
   var pending = copy phase.batches
   for done in 0..phase.steps {
+    invariant @population.now == old @population.now + done
+    invariant is_left_after(pending, phase, done)
+
+    proof spreads_evenly(pending, phase, done, @population.now + 1)
     @step(edit pending, phase.steps - done)
     observe(self)
   }
 }
 
 fn Simulation.step(edit self, edit pending: List<Batch>, steps_left: StepCount) {
+  proved require next_births(pending, steps_left, @population.now + 1)
+    == demand.births_at(@trace, @population.now + 1)
+
+  claim is_rest_of(pending, old pending, steps_left)
   claim @allocated + pending.sum(batch => batch.bytes)
     == old @allocated + (old pending).sum(batch => batch.bytes)
   claim if steps_left == 1 { pending.sum(batch => batch.bytes) == 0 }
   claim @population.now == old @population.now + 1
-  claim @machine == old @machine and @runs.size == old @runs.size
+  claim @trace == old @trace and @machine == old @machine and @runs.size == old @runs.size
 
   step = @population.now
   died = @population.age()
@@ -103,7 +126,26 @@ fn Simulation.step(edit self, edit pending: List<Batch>, steps_left: StepCount) 
     return
   }
 
-  for edit run in @runs { run.tick = run.runtime.step(died, @born) }
+  step_each(edit @runs, died, @born)
+}
+
+fn step_each(edit runs: List<Run>, died: Size, born: Size) {
+  proved require every run in runs { run.runtime.can_step(died, born) }
+
+  claim runs.size == old runs.size
+  claim every at in 0..runs.size { runs[at].has_stepped((old runs)[at].runtime, died, born) }
+
+  for edit run in runs { run.tick = run.runtime.step(died, born) }
+}
+
+spec fn Run.has_stepped(self, before: Runtime, died: Int, born: Int) -> Bool {
+  @runtime.is_between_steps()
+    and @runtime.machine == before.machine
+    and @runtime.steps == before.steps + 1
+    and @runtime.ledger.live == before.ledger.live - died + born
+    and @runtime.ledger.allocated == before.ledger.allocated + born
+    and @runtime.peak >= max(before.peak, @runtime.ledger.live)
+    and @runtime.heaps.last() == @tick.heap
 }
 
 // Allocates one step's part of each pending batch, and returns the bytes in all.
@@ -116,6 +158,9 @@ fn allocate_part(
   claim if steps_left == 1 { pending.sum(batch => batch.bytes) == 0 }
   claim population.live == old population.live + result and population.now == old population.now
   claim population.peak == max(old population.peak, population.live)
+  claim population.births
+    == old population.births + next_births(old pending, steps_left, population.now)
+  claim is_rest_of(pending, old pending, steps_left)
 
   var born = 0
   for edit batch in pending {
