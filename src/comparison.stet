@@ -1,6 +1,7 @@
 // Scores each setting on one trace.
 import ./bursts { Burst, Recovery }
 import ./chart { Chart }
+import ./demand
 import ./runtime { Machine, Runtime }
 import ./setting { Setting }
 import ./simulation { Run }
@@ -20,6 +21,20 @@ pub data Score { runtime: Runtime, tally: Tally }
 
 pub fn Score.name(self) -> Text { @runtime.pacer.setting.name }
 
+// The most that the trace ever has live, whatever the collector does.
+pub spec fn Scenario.most_live(self) -> Int { demand.most_live(@workload.phases, @workload.steps) }
+
+pub spec fn Scenario.fits(self) -> Bool { @most_live() <= @machine.ceiling }
+
+// The runtime has been through the whole trace on this machine, and had room for its live data.
+pub spec fn Scenario.was_played_by(self, runtime: Runtime) -> Bool {
+  runtime.machine == @machine
+    and runtime.steps == @workload.steps
+    and runtime.ledger.allocated == @workload.bytes
+    and runtime.ledger.live == demand.live_at(@workload.phases, @workload.steps)
+    and @most_live() <= runtime.peak <= @machine.ceiling
+}
+
 pub type Verdict =
   | scored(List<Score>)
   | no_tuning_helps(first_excess: Size)  // the step on which live data passed the ceiling
@@ -27,7 +42,19 @@ pub type Verdict =
 pub data Comparison { peak_live: Size, verdict: Verdict, chart: Chart }
 
 pub fn compare(scenario: Scenario, settings: [Setting]) -> Comparison {
+  // No tuning can help just when the trace's live data exceeds the ceiling.
+  claim result.peak_live == scenario.most_live()
   claim (result.verdict is :no_tuning_helps(_)) == (result.peak_live > scenario.machine.ceiling)
+  claim if result.verdict is :no_tuning_helps(step) {
+    demand.is_first_excess(scenario.workload.phases, step, scenario.machine.ceiling)
+  }
+
+  // Otherwise each setting gets a score, in order, for the whole trace.
+  claim if result.verdict is :scored(scores) {
+    scores.size == settings.size and every at, score in scores {
+      score.runtime.pacer.setting == settings[at] and scenario.was_played_by(score.runtime)
+    }
+  }
 
   var tallies = List.filled(settings.size, Tally {})
   var chart = Chart.new(scenario.workload.steps, settings.size)

@@ -6,6 +6,7 @@ import io
 import system
 import ./bursts
 import ./comparison { Comparison, Scenario }
+import ./demand
 import ./details
 import ./lifetimes
 import ./runtime { Machine }
@@ -108,6 +109,18 @@ fn print_view(
 
 // Returns the exit code.
 fn run(options: Options) -> u8 {
+  // It's 1 just when the live data of the trace that was read exceeds the ceiling that was given.
+  claim if succeeds {
+    any read_workload(_) returned workload {
+      result
+        == if demand.most_live(workload.phases, workload.steps) > options.ceiling.bytes {
+          1
+        } else {
+          0
+        }
+    }
+  }
+
   settings = read_settings(options.settings)
   scenario = read_scenario(options)
   compared = comparison.compare(scenario, settings)

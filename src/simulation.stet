@@ -14,6 +14,7 @@ pub data Run { runtime: Runtime, tick: Tick = Tick {} }
 
 pub type Simulation {
   pub readonly trace: ProofOnly<List<Phase>>,
+  pub readonly settings: ProofOnly<List<Setting>>,
   pub readonly machine: Machine,
   pub readonly population: Population = Population.new(),
   pub readonly allocated: Size = 0,
@@ -37,6 +38,10 @@ pub type Simulation {
   claim if @first_excess is none {
     every run in @runs { is_in_step(run.runtime, @machine, @population, @allocated) }
   }
+
+  // There is one run for each setting, in order.
+  claim @runs.size == @settings.size
+  claim every at in 0..@runs.size { @runs[at].runtime.pacer.setting == @settings[at] }
 
   // A run's tick is that of its latest step.
   claim every run in @runs {
@@ -65,13 +70,17 @@ pub fn simulate<E>(
   }
 
   claim if succeeds {
-    result.trace == workload.phases
-      and result.machine == machine
-      and result.runs.size == settings.size
+    result.trace == workload.phases and result.machine == machine and result.settings == settings
   }
 
   runs = settings.map(setting => Run { runtime: Runtime.new(machine, setting) })
-  var simulation = Simulation { trace: proof_only(workload.phases), machine, runs }
+  var simulation = Simulation {
+    trace: proof_only(workload.phases),
+    settings: proof_only(settings),
+    machine,
+    runs,
+  }
+
   for at, phase in workload.phases {
     invariant simulation.population.now == workload.phases[..at].sum(phase => phase.steps)
     invariant simulation.allocated
@@ -92,7 +101,7 @@ fn Simulation.play<E>(edit self, phase: Phase, observe: fn(Simulation) fails E) 
   }
 
   claim if succeeds { @population.now == old @population.now + phase.steps }
-  claim @trace == old @trace and @machine == old @machine and @runs.size == old @runs.size
+  claim @trace == old @trace and @machine == old @machine and @settings == old @settings
 
   var pending = copy phase.batches
   for done in 0..phase.steps {
@@ -114,7 +123,7 @@ fn Simulation.step(edit self, edit pending: List<Batch>, steps_left: StepCount) 
     == old @allocated + (old pending).sum(batch => batch.bytes)
   claim if steps_left == 1 { pending.sum(batch => batch.bytes) == 0 }
   claim @population.now == old @population.now + 1
-  claim @trace == old @trace and @machine == old @machine and @runs.size == old @runs.size
+  claim @trace == old @trace and @machine == old @machine and @settings == old @settings
 
   step = @population.now
   died = @population.age()
@@ -141,6 +150,7 @@ fn step_each(edit runs: List<Run>, died: Size, born: Size) {
 spec fn Run.has_stepped(self, before: Runtime, died: Int, born: Int) -> Bool {
   @runtime.is_between_steps()
     and @runtime.machine == before.machine
+    and @runtime.pacer.setting == before.pacer.setting
     and @runtime.steps == before.steps + 1
     and @runtime.ledger.live == before.ledger.live - died + born
     and @runtime.ledger.allocated == before.ledger.allocated + born
