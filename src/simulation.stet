@@ -73,6 +73,10 @@ pub fn simulate<E>(
     result.trace == workload.phases and result.machine == machine and result.settings == settings
   }
 
+  // The observer sees each step once, in order, so no tick is missed or repeated.
+  claim before show_step(now, _) { now.population.now == show_step.calls.size + 1 }
+  claim if succeeds { show_step.calls.size == workload.steps }
+
   runs = settings.map(setting => Run { runtime: Runtime.new(machine, setting) })
   var simulation = Simulation {
     trace: proof_only(workload.phases),
@@ -83,6 +87,7 @@ pub fn simulate<E>(
 
   for at, phase in workload.phases {
     invariant simulation.population.now == workload.phases[..at].sum(phase => phase.steps)
+    invariant show_step.calls.size == simulation.population.now
     invariant simulation.allocated
       == workload.phases[..at].sum(phase => phase.batches.sum(batch => batch.bytes))
 
@@ -103,16 +108,26 @@ fn Simulation.play<E>(edit self, phase: Phase, observe: fn(Simulation) fails E) 
   claim if succeeds { @population.now == old @population.now + phase.steps }
   claim @trace == old @trace and @machine == old @machine and @settings == old @settings
 
+  claim before show_step(now, _) {
+    now.population.now == old @population.now + show_step.calls.size + 1
+  }
+
+  claim if succeeds { show_step.calls.size == phase.steps }
+
   var pending = copy phase.batches
   for done in 0..phase.steps {
     invariant @population.now == old @population.now + done
+    invariant show_step.calls.size == done
     invariant is_left_after(pending, phase, done)
 
     proof spreads_evenly(pending, phase, done, @population.now + 1)
     @step(edit pending, phase.steps - done)
-    observe(self)
+    show_step(self, observe)
   }
 }
+
+// A claim can count the calls of a function, but not those of a closure.
+fn show_step<E>(now: Simulation, observe: fn(Simulation) fails E) { observe(now) }
 
 fn Simulation.step(edit self, edit pending: List<Batch>, steps_left: StepCount) {
   proved require next_births(pending, steps_left, @population.now + 1)
@@ -123,6 +138,14 @@ fn Simulation.step(edit self, edit pending: List<Batch>, steps_left: StepCount) 
     == old @allocated + (old pending).sum(batch => batch.bytes)
   claim if steps_left == 1 { pending.sum(batch => batch.bytes) == 0 }
   claim @population.now == old @population.now + 1
+
+  // Each tick lists just the collections that its run ended in this step.
+  claim if @first_excess is none {
+    every at in 0..@runs.size {
+      @runs[at].runtime.finished == (old @runs)[at].runtime.finished + @runs[at].tick.finished
+    }
+  }
+
   claim @trace == old @trace and @machine == old @machine and @settings == old @settings
 
   step = @population.now
@@ -156,6 +179,7 @@ spec fn Run.has_stepped(self, before: Runtime, died: Int, born: Int) -> Bool {
     and @runtime.ledger.allocated == before.ledger.allocated + born
     and @runtime.peak >= max(before.peak, @runtime.ledger.live)
     and @runtime.heaps.last() == @tick.heap
+    and @runtime.finished == before.finished + @tick.finished
 }
 
 // Allocates one step's part of each pending batch, and returns the bytes in all.
