@@ -1,4 +1,6 @@
 // How long each kind of object lives, read from a CSV file.
+part proofs/rounding
+
 import csv
 import time
 import ./population { Lifetime, StepCount }
@@ -66,25 +68,55 @@ pub fn each_row<T: csv.Csv + Owned>(text: Str, handle: fn(Size, T) fails BadInpu
 // Rounds up to whole steps, so that an object is never taken for dead too early. Even one that dies
 // at once needs its memory for the step that allocates it.
 fn parse_lifetime(text: Str) -> Lifetime? {
+  claim (result == :forever) == (text == "forever")
+  claim if result is some(:steps(count)) {
+    time.NanoDuration.read(text) is some(length)
+      and length.ns <= count * 1_000_000
+      and (count == 1 or length.ns > (count - 1) * 1_000_000)
+  }
+
   if text == "forever" { return :forever }
   length = try time.NanoDuration.read(text)
   if length.ns < 0 { return none }
   :steps(StepCount(max(length.ns.ceil_div(1_000_000), 1)))
 }
 
+// The batch has the share's lifetime, and its percent of the bytes to within so many half bytes.
+spec fn Share.is_given(self, batch: Batch, bytes: Int, halves: Int) -> Bool {
+  error = batch.bytes * 1_000_000 - bytes * @percent.units
+  batch.lifetime == @lifetime and -halves * 500_000 <= error <= halves * 500_000
+}
+
+// Each share above 0% has its own batch, in order. Rounding adds at most half a byte for each.
+spec fn are_given(shares: [Share], batches: [Batch], bytes: Int) -> Bool {
+  used = shares.filter(share => share.percent.units > 0)
+  batches.size == used.size
+    and every at in 0..used.size { used[at].is_given(batches[at], bytes, at + 1) }
+}
+
+pub spec fn Mix.is_divided_into(self, batches: [Batch], bytes: Int) -> Bool {
+  are_given(@shares, batches, bytes)
+}
+
 // Divides bytes among the lifetimes. The last share takes whatever rounding has left.
 pub fn Mix.split(self, bytes: Size) -> List<Batch> {
   claim result.sum(batch => batch.bytes) == bytes
+  claim @is_divided_into(result, bytes)
 
   var batches = List<Batch>(), bytes_left = bytes, units_left = 1_000_000
   for at, share in @shares {
     invariant units_left == 1_000_000 - @shares[..at].sum(share => share.percent.units)
     invariant batches.sum(batch => batch.bytes) + bytes_left == bytes
     invariant if units_left == 0 { bytes_left == 0 }
+    invariant are_given(@shares[..at], batches, bytes)
+    invariant -batches.size * 500_000
+      <= bytes_left * 1_000_000 - bytes * units_left
+      <= batches.size * 500_000
 
     units = share.percent.units
     if units == 0 { continue }
     part = bytes_left.mul_div(units, units_left, :half_even) else panic("a share is within 100%")
+    proof rounding_adds_little(bytes, bytes_left, units_left, units, part, batches.size)
     batches.push(Batch { bytes: part, lifetime: share.lifetime })
     bytes_left -= part
     units_left -= units

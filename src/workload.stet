@@ -34,6 +34,16 @@ pub fn read(text: Str, mixes: Map<Text, Mix>) -> Workload {
 fn Workload.add_row(edit self, row: Row, mixes: Map<Text, Mix>) {
   claim if succeeds { @bytes == old @bytes + row.bytes.bytes }
 
+  // The row becomes one more phase, as long as it says, and with the lifetimes of its own kind.
+  claim if succeeds {
+    @phases.last() is some(phase)
+      and @phases == old @phases + [phase]
+      and time.NanoDuration.read(row.duration)?.ns == phase.steps * 1_000_000
+      and (row.bytes.bytes == 0
+        or (mixes.get(row.kind) is some(mix)
+          and mix.is_divided_into(phase.batches, row.bytes.bytes)))
+  }
+
   steps = parse_steps(row.duration) else fail BadInput {
     message: "duration: must be one or more whole milliseconds, as in 250ms or 2s",
   }

@@ -1,0 +1,33 @@
+// Why dividing a row's bytes one share at a time keeps each near its percent.
+part of lifetimes
+
+// One share's part, and what it leaves, are off by at most half a byte more than what it was given.
+proof fn rounding_adds_little(
+  bytes: Int,
+  left: Int,
+  units_left: Int,
+  units: Int,
+  part: Int,
+  halves: Int,
+) {
+  require 0 < units <= units_left and halves >= 0
+  require -halves * 500_000 <= left * 1_000_000 - bytes * units_left <= halves * 500_000
+  require -units_left <= 2 * (part * units_left - left * units) <= units_left
+
+  spec bound = (halves + 1) * 500_000
+  claim -bound <= part * 1_000_000 - bytes * units <= bound
+  claim -bound <= (left - part) * 1_000_000 - bytes * (units_left - units) <= bound
+
+  spec error = left * 1_000_000 - bytes * units_left
+  spec rounding = part * units_left - left * units
+  spec most = halves * 500_000
+  prove (part * 1_000_000 - bytes * units) * units_left == rounding * 1_000_000 + error * units
+  prove -most * units_left <= error * units <= most * units_left
+  prove -bound * units_left <= (part * 1_000_000 - bytes * units) * units_left <= bound * units_left
+  prove ((left - part) * 1_000_000 - bytes * (units_left - units)) * units_left
+    == error * (units_left - units) - rounding * 1_000_000
+  prove -most * units_left <= error * (units_left - units) <= most * units_left
+  prove -bound * units_left
+    <= ((left - part) * 1_000_000 - bytes * (units_left - units)) * units_left
+    <= bound * units_left
+}
