@@ -1,6 +1,9 @@
 // These tests run the real main on a simulated machine.
 import server/scenarios { CommandResult, run_command, start_command, write_file }
+import ./cases { Case }
+import ./model_views
 import ./fixtures
+import ./model
 
 // The collector scans 100 bytes a step, so the cache takes four steps. The first collection starts
 // on the third step, two steps before the heap is full.
@@ -205,6 +208,22 @@ test "the help names every preset" with scenarios {
     help = run_command("--help").stdout
     expect setting.presets.all(preset => help.contains(" {preset.name}"))
   })
+}
+
+// Runs the command on a drawn case, and compares all that it prints.
+fn expect_view(case: Case, view: View, wanted: CommandResult) {
+  with_tool(() => {
+    write_file("trace", case.trace_csv())
+    write_file("lifetimes", case.lifetimes_csv())
+    expect run_command("{case.arguments()} --view {view.name}") == wanted
+  })
+}
+
+test "every step matches the slow model" (seed: u32) with scenarios {
+  case = cases.draw(seed)
+  if model.fits(case) {
+    expect_view(case, :steps, CommandResult { stdout: model_views.steps(case) })
+  }
 }
 
 // Sizes of every magnitude, up to the largest that is accepted.
