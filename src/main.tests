@@ -226,6 +226,13 @@ test "every step matches the slow model" (seed: u32) with scenarios {
   }
 }
 
+test "the list of collections, and each recovery, match the slow model" (seed: u32) with scenarios {
+  case = cases.draw(seed)
+  if model.fits(case) {
+    expect_view(case, :collections, CommandResult { stdout: model_views.collections(case) })
+  }
+}
+
 // Sizes of every magnitude, up to the largest that is accepted.
 type Power = Int where 0 <= it <= 56
 

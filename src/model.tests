@@ -61,6 +61,8 @@ pub fn Cycle.needed(self) -> Int {
   @births.sum() * max(@scan_time.ceil_div(1000), 1) / @births.size
 }
 
+pub fn Cycle.is_on_time(self) -> Bool { @assisted == 0 and @stalled == 0 and not @has_overrun }
+
 // The state at the end of a step, and what happened in it.
 pub data Step {
   clock: Int = 0,
@@ -195,6 +197,33 @@ fn World.plan(edit self, live: Int) {
   @now.trigger = live + (@now.goal - live) * @position / 1_000_000
 }
 
+// Returns each burst's first step, and the step after its last.
+pub fn bursts(case: Case) -> List<(Int, Int)> {
+  // The row of each step. A rate is its bytes over its steps.
+  rows = case.rows.flat_map(row => List.filled(row.steps, row))
+  by_rate = rows.sorted_by(row => F64(row.bytes) / F64(row.steps))
+  median = by_rate[(rows.size - 1) / 2]
+  is_fast = rows.map(row => if case.burst is some(rate) {
+    row.bytes * 1000 > rate * row.steps
+  } else {
+    row.bytes * median.steps > 2 * median.bytes * row.steps
+  })
+
+  var found = List<(Int, Int)>(), start = 0
+  for at, fast in is_fast {
+    if not fast { start = at + 1 }
+    if fast and is_fast.get(at + 1) != true { found.push((start, at + 1)) }
+  }
+
+  found
+}
+
+// Returns the time to recover from a burst that ends before this step.
+pub fn Outcome.recovery(self, end: Int) -> Int? {
+  cycle = try @cycles.first_where(cycle => cycle.start_step >= end and cycle.is_on_time())
+  (try cycle.ended) - @steps[end - 1].clock
+}
+
 // Without this, a change to the drawing could leave the comparisons with little to compare.
 test "the drawn cases reach each kind of step and collection" {
   fitting = List.filled_by(60, seed => cases.draw(u32(seed))).filter(fits)
@@ -209,6 +238,12 @@ test "the drawn cases reach each kind of step and collection" {
   expect cycles.any(cycle => cycle.assisted + cycle.stalled == 0 and cycle.has_overrun)
   expect cycles.any(cycle => cycle.assisted + cycle.stalled == 0 and not cycle.has_overrun)
   expect cycles.any(cycle => cycle.ended is none)
+
+  // Some run recovers from two bursts.
+  expect fitting.any(case => {
+    outcome = play(case, case.settings[0])
+    bursts(case).count(((_, end)) => outcome.recovery(end) is not none) >= 2
+  })
 
   // Some step waits for two collections.
   expect outcomes.any(outcome => {
