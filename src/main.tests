@@ -233,6 +233,16 @@ test "the list of collections, and each recovery, match the slow model" (seed: u
   }
 }
 
+test "the verdict, scores, winners and chart match the slow model" (seed: u32) with scenarios {
+  case = cases.draw(seed)
+  stdout = model_views.summary(case)
+  if model.fits(case) {
+    expect_view(case, :summary, CommandResult { stdout })
+  } else {
+    expect_view(case, View.all[seed % 3], CommandResult { exit_code: 1, stdout })
+  }
+}
+
 // Sizes of every magnitude, up to the largest that is accepted.
 type Power = Int where 0 <= it <= 56
 

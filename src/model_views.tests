@@ -2,8 +2,8 @@
 // is shared with the program, and that has its own tests.
 import unicode
 import ./cases { Case, Knobs }
-import ./model { Cycle, Outcome }
-import ./units { position_text, size_text, time_text }
+import ./model { Cycle, Outcome, Step }
+import ./units { position_text, size_text, tenths, time_text }
 
 pub fn steps(case: Case) -> Text {
   var text = "setting,step,clock_us,allocated,live,unreclaimed,freed,heap,trigger,goal,collecting,"
@@ -85,4 +85,147 @@ fn recoveries(case: Case, outcome: Outcome) -> Text {
   })
 
   lines.join("")
+}
+
+pub fn summary(case: Case) -> Text {
+  live = model.live_by_step(case)
+  if live.find_where(bytes => bytes > case.ceiling) is some(step) {
+    return "{inputs(case)}\n"
+      + "No tuning can help: live data alone exceeds the ceiling at {position_text(step)}.\n"
+      + "It peaks at {most(live).with_commas()} bytes, and the ceiling is {case.ceiling.with_commas()}.\n"
+      + "Raise the ceiling, or have the program keep less.\n\n{chart(case, [])}"
+  }
+
+  runs = case.settings.map(knobs => run_of(case, knobs))
+  burst_count = model.bursts(case).size
+  ranking: Text = if runs.size > 1 { "{winners(runs, burst_count)}\n" } else { "" }
+  "{inputs(case)}\n{scores(runs, burst_count)}\n{ranking}{chart(case, runs)}"
+}
+
+fn most(numbers: [Int]) -> Int { numbers.max() else 0 }
+
+fn inputs(case: Case) -> Text {
+  live = model.live_by_step(case)
+  bursts: Text = match model.bursts(case).map(span) {
+    [] => "none"
+    [a, b, c, _, ..] => "{a}, {b}, {c} and {model.bursts(case).size - 3} more"
+    else => model.bursts(case).map(span).join(", ")
+  }
+
+  "Trace    {position_text(live.size)} of work, {size_text(case.rows.sum(row => row.bytes))} allocated, "
+    + "at most {size_text(most(live))} live\n"
+    + "Machine  {size_text(case.ceiling)} ceiling, scans {size_text(case.scan_speed)}/s, "
+    + "pauses {time_text(case.pause)} for each collection\nBursts   {bursts}\n"
+}
+
+data Run { name: Text, outcome: Outcome, peak: Int, lost: Int, recoveries: List<Int> }
+
+fn run_of(case: Case, knobs: Knobs) -> Run {
+  outcome = model.play(case, knobs)
+  Run {
+    name: knobs.name(),
+    outcome,
+    peak: most(outcome.steps.map(step => step.heap)),
+    lost: outcome.steps.sum(step => step.lost()),
+    recoveries: model.bursts(case).filter_map(burst => outcome.recovery(burst.1)),
+  }
+}
+
+fn scores(runs: [Run], burst_count: Int) -> Text {
+  var rows: List<List<Text>> = [
+    ["Setting", "Peak memory", "Lost time", "Stalled", "Longest pause", "Late", "Recovery"],
+  ]
+
+  for run in runs {
+    Outcome { steps, cycles } = run.outcome
+    recovery: Text = match run.recoveries.size {
+      0 => if burst_count == 0 { "-" } else { "never" }
+      count if count < burst_count => "only {count} of {burst_count}"
+      else => time_text(most(run.recoveries))
+    }
+
+    rows.push([
+      run.name,
+      size_text(run.peak),
+      "{time_text(run.lost)} ({tenths(run.lost * 100, run.lost + steps.size * 1000)}%)",
+      time_text(steps.sum(step => step.stalled)),
+      time_text(most(steps.map(step => step.lost()))),
+      "{cycles.count(cycle => not cycle.is_on_time())} of {cycles.size}",
+      recovery,
+    ])
+  }
+
+  unicode.format_table(rows, [:left, :right, :right, :right, :right, :right, :right])
+}
+
+fn winners(runs: [Run], burst_count: Int) -> Text {
+  var rows: List<List<Text>> = [
+    ["Least memory", unbeaten(runs, run => (run.peak, 0))],
+    ["Least lost time", unbeaten(runs, run => (run.lost, 0))],
+  ]
+
+  if runs.any(run => not run.recoveries.is_empty()) {
+    rows.push([
+      "Fastest recovery",
+      unbeaten(runs, run => (-run.recoveries.size, most(run.recoveries))),
+    ])
+  } else if burst_count > 0 {
+    rows.push(["Fastest recovery", "none recovered before the trace ended"])
+  }
+
+  unicode.format_table(rows, [])
+}
+
+fn unbeaten(runs: [Run], cost: fn(Run) -> (Int, Int)) -> Text {
+  best = runs.filter(run => not runs.any(other => cost(other) < cost(run)))
+  if best.size == runs.size { "all alike" } else { best.map(run => run.name).join(" and ") }
+}
+
+fn chart(case: Case, runs: [Run]) -> Text {
+  born = model.born_by_step(case)
+  live = model.live_by_step(case)
+  top = max(most(live), case.ceiling)
+  var rows: List<List<Text>> = [
+    ["", "0 " + position_text(live.size).pad_start(max(min(live.size, 64) - 2, 0))],
+    ["allocation", bars(born, most(born))],
+    ["live data", bars(live, top)],
+  ]
+
+  var legend =
+    "A full bar is {size_text(top)}, or an allocation rate of {size_text(most(born) * 1000)}/s.\n"
+  for run in runs {
+    rows.push([run.name, bars(run.outcome.steps.map(step => step.heap), top)])
+    rows.push(["", strip(run.outcome.steps.map(severity), " .+!")])
+  }
+
+  if not runs.is_empty() {
+    legend += "Under each heap:  . collecting   + the program assists   ! the program is stalled\n"
+  }
+
+  "{unicode.format_table(rows, [])}\n{legend}"
+}
+
+fn severity(step: Step) -> Int {
+  if step.stalled > 0 { return 3 }
+  if step.assisted > 0 { return 2 }
+  if step.has_collected { 1 } else { 0 }
+}
+
+// A bar's height is the number of eighths of the top that its amount reaches into.
+fn bars(amounts: [Int], top: Int) -> Text {
+  strip(
+    amounts.map(amount => [0, 1, 2, 3, 4, 5, 6, 7].count(eighths => amount * 8 > eighths * top)),
+    " ▁▂▃▄▅▆▇█",
+  )
+}
+
+// Draws a level for each step, with the highest of those that share a column.
+fn strip(levels: [Int], marks: Str) -> Text {
+  var columns = List.filled(min(levels.size, 64), 0)
+  for step, level in levels {
+    at = step * columns.size / levels.size
+    columns[at] = max(columns[at], level)
+  }
+
+  columns.map(level => "{marks.char_list()[level]}").join("").trim_end()
 }
