@@ -24,11 +24,23 @@ compare() { "$PROGRAM" "$examples/trace.csv" "$examples/lifetimes.csv" --scan 40
 expect_exit 0 compare --ceiling 400MiB
 expect_text out 'Least lost time'
 
+# The report in README.md is the one that its command prints.
+expect_exit 0 compare --ceiling 400MiB --try default --try fixed --try roomy,gain=100
+sed -n '/^Trace  /,/^Under each heap/p' "$examples/../README.md" | diff - out
+
 expect_exit 1 compare --ceiling 150MiB
 expect_text out 'No tuning can help'
 
 expect_exit 2 "$PROGRAM" missing missing --scan 1 --ceiling 1
 expect_text err 'no such file or folder'
+
+to_full_disk() { compare "$@" > /dev/full; }
+if [ -c /dev/full ]; then
+  for view in summary collections steps; do
+    expect_exit 3 to_full_disk --ceiling 400MiB --view "$view"
+    expect_text err 'the output is incomplete'
+  done
+fi
 
 expect_exit 0 "$PROGRAM" --help
 expect_text out usage
