@@ -124,3 +124,38 @@ pub fn Mix.split(self, bytes: Size) -> List<Batch> {
 
   batches
 }
+
+// Divides one kind's bytes, a row at a time. It rounds the kind's running total, since rounding
+// each row alone could lose a small share from every one of them.
+pub type Divider { pub readonly mix: Mix, total: Size, given: List<Batch> }
+  // However the bytes came, each lifetime has been given its percent of them all.
+  claim @mix.is_divided_into(@given, @total)
+  claim @given.sum(batch => batch.bytes) == @total
+
+pub fn Divider.new(take mix: Mix) -> Divider { Divider { given: mix.split(0), total: 0, mix } }
+
+// These batches are just what it has given since it was `before`.
+pub spec fn Divider.has_given(self, batches: [Batch], before: Divider) -> Bool {
+  @mix == before.mix
+    and batches.size == @given.size
+    and before.given.size == @given.size
+    and every at, batch in batches {
+      batch.lifetime == @given[at].lifetime
+        and batch.bytes == @given[at].bytes - before.given[at].bytes
+    }
+}
+
+pub fn Divider.divide(edit self, bytes: Size) -> List<Batch> {
+  claim result.sum(batch => batch.bytes) == bytes
+  claim @has_given(result, old self)
+
+  @total += bytes
+  before = replace(edit @given, @mix.split(@total))
+
+  // No share shrinks as the total grows: one more byte adds 0 or 1 to a part, and to what it
+  // leaves.
+  List.filled_by(@given.size, at => Batch {
+    ..@given[at],
+    bytes: @given[at].bytes - before[at].bytes,
+  })
+}

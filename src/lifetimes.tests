@@ -25,6 +25,41 @@ test "each share is within a byte or two of its percent" (bytes: u32) {
   }
 }
 
+type Units = Int where 0 <= it <= 1_000_000
+
+// The cuts divide 100% into shares.
+fn mix_of(cuts: [Units]) -> Mix {
+  var shares = List<Share>(), start = 0
+  for end in cuts.sorted() + [1_000_000] {
+    shares.push(Share { percent: Percent.units(end - start), lifetime: :steps(shares.size + 1) })
+    start = end
+  }
+
+  Mix { shares }
+}
+
+fn expect_same_as_one_row(mix: Mix, rows: [Size]) {
+  var divider = Divider.new(mix)
+  batches = rows.flat_map(bytes => divider.divide(bytes))
+  for whole in mix.split(rows.sum()) {
+    parts = batches.filter(batch => batch.lifetime == whole.lifetime)
+    expect parts.sum(batch => batch.bytes) == whole.bytes
+  }
+}
+
+test "rows are given the same lifetimes as one row of all their bytes" (
+  cuts: List<Units>,
+  rows: List<u32>,
+) {
+  expect_same_as_one_row(mix_of(cuts), rows.map(bytes => Size(bytes)))
+}
+
+// Eighths often round from exactly half a byte.
+test "no share shrinks as bytes come one at a time" {
+  cuts = [each(0..=8), each(0..=8), 4].map(eighths => Units(eighths * 125_000))
+  expect_same_as_one_row(mix_of(cuts), List.filled(40, Size(1)))
+}
+
 test "a lifetime is rounded up to at least one step" {
   expect parse_lifetime(each("0", "1ns", "1ms")) == :steps(1)
   expect parse_lifetime("1001us") == :steps(2)

@@ -203,6 +203,17 @@ test "no tuning can help when live data alone exceeds the ceiling" with scenario
   })
 }
 
+test "a leak of less than a byte in each row still adds up" with scenarios {
+  with_tool(() => {
+    write_file("lifetimes", "kind,percent,lifetime\na,99,1ms\na,1,forever\n")
+    write_file("trace", "duration,bytes,kind\n" + "1ms,48,a\n".repeat(1000))
+    result = run_command("trace lifetimes --scan 1MB --ceiling 300")
+
+    // The first 999 rows leak 479.52 bytes, and all of the last one is live.
+    expect result.exit_code == 1 and result.stdout.contains("It peaks at 528 bytes")
+  })
+}
+
 test "the help names every preset" with scenarios {
   with_tool(() => {
     help = run_command("--help").stdout

@@ -1,7 +1,7 @@
 // What the program allocates, and when, read from a CSV trace.
 import csv
 import time
-import ./lifetimes { BadInput, Batch, Mix }
+import ./lifetimes { BadInput, Batch, Divider, Mix }
 import ./population { StepCount }
 import ./units { ByteSize }
 
@@ -23,15 +23,18 @@ Row is csv.Csv
 
 pub fn read(text: Str, mixes: Map<Text, Mix>) -> Workload {
   var workload = Workload {}
+  var kinds = Map.of_pairs(mixes.map((kind, mix) => (kind, Divider.new(mix))))
   lifetimes.each_row<Row>(text, (line, row) => {
-    workload.add_row(row, mixes) catch e { fail BadInput { message: "line {line}: {e.message}" } }
+    workload.add_row(row, edit kinds) catch e {
+      fail BadInput { message: "line {line}: {e.message}" }
+    }
   })
 
   if workload.phases.is_empty() { fail BadInput { message: "the trace has no rows" } }
   workload
 }
 
-fn Workload.add_row(edit self, row: Row, mixes: Map<Text, Mix>) {
+fn Workload.add_row(edit self, row: Row, edit kinds: Map<Text, Divider>) {
   claim if succeeds { @bytes == old @bytes + row.bytes.bytes }
 
   // The row becomes one more phase, as long as it says, and with the lifetimes of its own kind.
@@ -39,29 +42,31 @@ fn Workload.add_row(edit self, row: Row, mixes: Map<Text, Mix>) {
     @phases.last() is some(phase)
       and @phases == old @phases + [phase]
       and time.NanoDuration.read(row.duration)?.ns == phase.steps * 1_000_000
-      and (row.bytes.bytes == 0
-        or (mixes.get(row.kind) is some(mix)
-          and mix.is_divided_into(phase.batches, row.bytes.bytes)))
+      and if row.bytes.bytes > 0 {
+        (old kinds).get(row.kind) is some(before)
+          and kinds.get(row.kind) is some(after)
+          and after.has_given(phase.batches, before)
+      }
   }
 
   steps = parse_steps(row.duration) else fail BadInput {
     message: "duration: must be one or more whole milliseconds, as in 250ms or 2s",
   }
 
-  // An idle row needs no kind.
-  batches: List<Batch> = if row.bytes.bytes == 0 {
-    []
-  } else {
-    mix = mixes.get(row.kind)
-      else fail BadInput { message: "kind: no lifetimes are given for \"{row.kind}\"" }
-
-    mix.split(row.bytes.bytes)
-  }
-
   all_bytes = Size.of(@bytes + row.bytes.bytes)
     else fail BadInput { message: "the trace allocates more than 64 PiB in all" }
   all_steps = Size.of(@steps + steps)
     else fail BadInput { message: "the trace lasts more than two million years" }
+
+  // An idle row needs no kind.
+  batches: List<Batch> = if row.bytes.bytes == 0 {
+    []
+  } else {
+    edit divider = kinds.get(row.kind)
+      else fail BadInput { message: "kind: no lifetimes are given for \"{row.kind}\"" }
+
+    divider.divide(row.bytes.bytes)
+  }
 
   @phases.push(Phase { steps, batches })
   @bytes = all_bytes
