@@ -52,3 +52,11 @@ test "at the goal all that's left is due, as far as the setting allows" {
   expect assist("assist=75", 16_000, 0) == 3000
   expect assist("assist=0", 16_000, 0) == 0
 }
+
+test "a collection is due only past the trigger, even when that's the goal" {
+  pacer = taught("gain=0,trigger={each(0, 70, 100)}", 0)
+  expect not pacer.is_collection_due(pacer.trigger, 0)
+  expect not pacer.is_collection_due(pacer.trigger - 1, 1)
+  expect pacer.is_collection_due(pacer.trigger, 1)
+  expect pacer.is_collection_due(pacer.trigger + 1, 0)
+}
