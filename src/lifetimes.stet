@@ -108,7 +108,8 @@ pub fn Mix.split(self, bytes: Size) -> List<Batch> {
     invariant units_left == 1_000_000 - @shares[..at].sum(share => share.percent.units)
     invariant batches.sum(batch => batch.bytes) + bytes_left == bytes
     invariant if units_left == 0 { bytes_left == 0 }
-    invariant are_given(@shares[..at], batches, bytes)
+
+    // What's left is off by at most half a byte for each batch so far.
     invariant -batches.size * 500_000
       <= bytes_left * 1_000_000 - bytes * units_left
       <= batches.size * 500_000

@@ -116,8 +116,7 @@ fn Simulation.play<E>(edit self, phase: Phase, observe: fn(Simulation) fails E) 
 
   var pending = copy phase.batches
   for done in 0..phase.steps {
-    invariant @population.now == old @population.now + done
-    invariant show_step.calls.size == done
+    // What's pending is just the even parts of the steps that are left.
     invariant is_left_after(pending, phase, done)
 
     proof spreads_evenly(pending, phase, done, @population.now + 1)

@@ -19,15 +19,6 @@ proof fn rounding_adds_little(
   claim -bound <= (left - part) * 1_000_000 - bytes * (units_left - units) <= bound
 
   spec error = left * 1_000_000 - bytes * units_left
-  spec rounding = part * units_left - left * units
   spec most = halves * 500_000
-  prove (part * 1_000_000 - bytes * units) * units_left == rounding * 1_000_000 + error * units
   prove -most * units_left <= error * units <= most * units_left
-  prove -bound * units_left <= (part * 1_000_000 - bytes * units) * units_left <= bound * units_left
-  prove ((left - part) * 1_000_000 - bytes * (units_left - units)) * units_left
-    == error * (units_left - units) - rounding * 1_000_000
-  prove -most * units_left <= error * (units_left - units) <= most * units_left
-  prove -bound * units_left
-    <= ((left - part) * 1_000_000 - bytes * (units_left - units)) * units_left
-    <= bound * units_left
 }

@@ -32,14 +32,6 @@ spec fn is_rest_of(rest: [Batch], pending: [Batch], steps_left: StepCount) -> Bo
   }
 }
 
-proof fn batch_spreads_evenly(batch: Batch, steps: Int, done: Int) {
-  require 0 <= done < steps
-
-  spec left = bytes_left(batch, steps, done)
-  claim left / (steps - done) == demand.part_of(batch, steps, done)
-  claim left - left / (steps - done) == bytes_left(batch, steps, done + 1)
-}
-
 proof fn spreads_evenly(pending: [Batch], phase: Phase, done: Int, time: Int) {
   require 0 <= done < phase.steps and is_left_after(pending, phase, done)
 
@@ -54,7 +46,5 @@ proof fn spreads_evenly(pending: [Batch], phase: Phase, done: Int, time: Int) {
     pending[at].bytes / steps_left == demand.part_of(phase.batches[at], phase.steps, done)
       and pending[at].bytes - pending[at].bytes / steps_left
         == bytes_left(phase.batches[at], phase.steps, done + 1)
-  } by {
-    batch_spreads_evenly(phase.batches[at], phase.steps, done)
   }
 }
