@@ -24,7 +24,11 @@ pub type Ledger {
 pub fn Ledger.new() -> Ledger { Ledger {} }
 
 // Returns the memory that the heap takes up.
-pub fn Ledger.used(self) -> Size { @live + @unreclaimed }
+pub fn Ledger.used(self) -> Size {
+  claim result == @allocated - @freed
+
+  @live + @unreclaimed
+}
 
 pub fn Ledger.allocate(edit self, bytes: Size) {
   @allocated += bytes

@@ -219,6 +219,11 @@ pub fn Runtime.step(edit self, died: Size, born: Size) -> Tick {
   // The tick lists just the collections that ended in this step.
   claim @finished == old @finished + result.finished
 
+  // One that starts in this step has to scan all that's still live.
+  claim every collection in @collections()[old @ledger.collections_started..] {
+    collection.live == old @ledger.live - died and collection.start_step == old @steps
+  }
+
   // The program stalls only when its allocation doesn't fit.
   spec fits = (old @ledger).used() + born <= (old @machine).ceiling
   claim if fits { result.lost.stalled == 0 }
