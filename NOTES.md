@@ -17,12 +17,14 @@ SPEC.md is a short brief, so these were decided here. Each changes the numbers i
 1. Every byte allocated is live, unreclaimed or freed, exactly, and the bytes allocated are the
    trace's.
 2. Live bytes are never freed: an object stays until its lifetime is over.
-3. Only one collection runs at a time.
+3. Only one collection runs at a time, and each is listed and counted once.
 4. The report says that no tuning can help when live data alone exceeds the ceiling, and only then.
-5. Otherwise every setting gets through the whole trace, and the heap never exceeds the ceiling.
-6. The program stalls only when its next allocation doesn't fit, and assists no more than its
-   setting allows.
-7. No time goes missing: elapsed time is useful work plus pauses, assists and stalls.
+5. Otherwise every setting gets through the whole trace, and the heap never exceeds the ceiling. The
+   peak that's reported is the largest heap of any step.
+6. The program stalls only when its next allocation doesn't fit, and then for the rest of the scan.
+   It assists no more than its setting allows.
+7. No time goes missing: elapsed time is useful work plus pauses, assists and stalls, and none of
+   those is negative.
 
 ## Other rules
 - A lifetime is rounded up to whole milliseconds, and is at least one.

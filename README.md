@@ -91,16 +91,38 @@ Without `--try`, all the presets are compared: `default`, `fixed` (trigger=90,ga
   after it. The table has the slowest. `never` and `only 1 of 2` mean that the trace ended first.
 
 ## What's proved, and what's tested
-Proved of the model, for every trace and setting:
-- Bytes allocated equal live, unreclaimed and freed bytes exactly, and add up to the trace's.
-- Live bytes are never freed. At each step, the live bytes are just those whose lifetime isn't over.
-- Only one collection runs at a time.
-- The verdict is that no tuning can help exactly when live data alone exceeds the ceiling. Otherwise
-  no setting runs out of memory, and the heap never exceeds the ceiling or the reported peak.
-- The program stalls only when its allocation doesn't fit, and assists no more than its setting
-  allows.
-- Elapsed time is useful work plus pauses, assists and stalls.
+The proofs start from the rows as they were read, and end at the figures that the views are given.
+They hold for every trace, machine and setting. src/demand.stet says what a trace has live.
 
-Only tested: reading the files, which lifetime and step each byte is given, how long scans take, how
-the trigger moves and when an assist is due, finding bursts, timing recovery, and all that's
-printed. Overflow is checked at run time, and tested with the largest sizes that are accepted.
+- **Lifetimes.** A row's bytes get the lifetimes of its kind, and are spread evenly over its steps.
+  However the rows are cut, each lifetime gets its percent of the kind's bytes so far, to within half
+  a byte for each lifetime that the kind has.
+- **Bytes.** Bytes allocated equal live, unreclaimed and freed bytes exactly, and add up to the
+  trace's. Live bytes are never freed: at each step, they're just those of the trace whose lifetime
+  isn't over.
+- **The verdict** is that no tuning can help, with exit code 1, exactly when the trace's live data
+  exceeds the ceiling. The most live data, and the first step that doesn't fit, are exact. Otherwise
+  each setting that was given is scored, in order, on the whole trace.
+- **Memory.** A step's heap is what was there, plus what it allocated, less what was freed first.
+  The peak is the largest of those, and never exceeds the ceiling.
+- **Collections** never overlap. Each frees just what was dead when it started, and lasts as long as
+  scanning the live data takes, or at most a step longer. Each is counted once, and is passed to the
+  views once, with the step that ends it. If the program ever assisted or stalled, some
+  collection counts as late.
+- **Time.** Elapsed time is useful work plus pauses, assists and stalls, and none is negative. Each
+  collection costs one pause. The program stalls only when its allocation doesn't fit, and then for
+  just the rest of the scans that it waits for. It assists no more than its setting allows.
+
+Only tested:
+- Reading the files and options, and matching each kind's name with its lifetimes.
+- When a collection starts, how the goal and the trigger move, when an assist is due, the runway that
+  was needed, and whether a collection overran its goal.
+- Bursts, recovery, the longest pause and the winners.
+- All that's printed, including the chart and the rows of the two detailed views.
+
+For those, all three views are compared in full with a slow model (src/model.tests), on drawn traces
+of up to 200 steps. That model has the same rules, so it can't show that a real collector keeps them.
+
+Checked at run time: overflow, indexes, and that rounding never makes a lifetime's share of a row
+negative. A failed check would stop the command, and no proof rules that out. They're tested with the
+largest sizes that are accepted.
