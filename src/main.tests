@@ -214,6 +214,22 @@ test "a leak of less than a byte in each row still adds up" with scenarios {
   })
 }
 
+test "a row of less than a byte a step is still allocated evenly" with scenarios {
+  with_tool(() => {
+    write_file("lifetimes", "kind,percent,lifetime\nslow,100,500ms\nbig,100,1s\n")
+
+    // At half a byte a step, 250 bytes are live at a time.
+    write_file("trace", "duration,bytes,kind\n2s,1000,slow\n")
+    fitting = run_command("trace lifetimes --scan 1MB --ceiling 300")
+    expect fitting.exit_code == 0 and fitting.stdout.contains("at most 250 B live")
+
+    // They're there before the big object has gone.
+    write_file("trace", "duration,bytes,kind\n1ms,800,big\n2s,1000,slow\n")
+    hopeless = run_command("trace lifetimes --scan 1MB --ceiling 1000")
+    expect hopeless.exit_code == 1 and hopeless.stdout.contains("It peaks at 1,050 bytes")
+  })
+}
+
 test "the help names every preset" with scenarios {
   with_tool(() => {
     help = run_command("--help").stdout
