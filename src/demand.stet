@@ -13,6 +13,15 @@ pub spec fn part_of(batch: Batch, steps: Int, offset: Int) -> Int {
   batch.bytes / steps + if offset >= steps - batch.bytes % steps { 1 } else { 0 }
 }
 
+// Any stretch of a phase gets its share of a batch, to within less than a byte. So rounding can't
+// bunch allocations up, and make more or less seem live than an even rate gives.
+pub proof fn parts_are_even(batch: Batch, steps: Int, from: Int, to: Int) {
+  require steps >= 1 and 0 <= from <= to <= steps
+
+  spec given = range_list(from, to).sum(offset => part_of(batch, steps, offset))
+  claim -steps < given * steps - batch.bytes * (to - from) < steps
+}
+
 // A phase's allocations in one of its steps. Each keeps the lifetime of its batch.
 pub spec fn births_in(phase: Phase, offset: Int, time: Int) -> [Birth] {
   phase.batches.map(batch => Birth {

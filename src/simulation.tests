@@ -69,6 +69,32 @@ test "live data, and the verdict on it, match a slow model" (rows: Rows, ceiling
   expect simulation.first_excess == expected.find_where(bytes => bytes > ceiling)
 }
 
+// What would be live after this many steps if bytes could be divided, with each batch's part
+// rounded down and then up. It knows nothing of which steps get the odd bytes.
+fn live_at_even_rates(workload: Workload, now: Int) -> (Int, Int) {
+  var least = 0, most = 0, start = 0
+  for phase in workload.phases {
+    for batch in phase.batches {
+      oldest = if batch.lifetime is :steps(count) { now - count } else { 0 }
+      live_steps = max(min(now, start + phase.steps) - max(oldest, start), 0)
+      least += batch.bytes * live_steps / phase.steps
+      most += (batch.bytes * live_steps).ceil_div(phase.steps)
+    }
+
+    start += phase.steps
+  }
+
+  (least, most)
+}
+
+test "live data is what even rates give, to the nearest bytes" (rows: Rows) {
+  workload = generated_trace(rows, 0)
+  _ = simulate(workload, machine(1), [], now => {
+    (least, most) = live_at_even_rates(workload, now.population.now)
+    expect least <= now.population.live <= most
+  })
+}
+
 test "whatever the setting, collections take turns and scan no faster than they can" (
   rows: Rows,
   scale: Scale,
