@@ -29,7 +29,7 @@ SPEC.md is a short brief, so these were decided here. Each changes the numbers i
 ## Other rules
 - A lifetime is rounded up to whole milliseconds, and is at least one.
 - A kind's percents have up to four decimal places. A row's bytes are divided among them first, and
-  each part is then spread over the row's steps, with any odd bytes coming last.
+  each part is then spread over the row's steps. A byte is allocated in the step that completes it.
 - What's rounded to whole bytes is a kind's total so far, so a small share adds up over many rows.
 - A step goes in this order: objects die, a collection starts if the allocation would pass the
   trigger, the program stalls if it must, allocates, works and assists, and a finished scan frees.

@@ -14,8 +14,8 @@ Machine  400.0 MiB ceiling, scans 400.0 MiB/s, pauses 100 us for each collection
 Bursts   5.000 s to 5.600 s, 10.600 s to 11.000 s
 
 Setting         Peak memory          Lost time   Stalled  Longest pause      Late     Recovery
-default           390.9 MiB   1200.1 ms (7.0%)         0         1.1 ms  18 of 49     537.1 ms
-fixed             399.6 MiB  2044.9 ms (11.3%)    6.0 ms         6.0 ms  36 of 37  only 1 of 2
+default           390.9 MiB   1200.9 ms (7.0%)         0         1.1 ms  19 of 49     537.1 ms
+fixed             399.3 MiB  2043.2 ms (11.3%)    5.4 ms         5.4 ms  36 of 37  only 1 of 2
 roomy,gain=100    399.5 MiB    869.0 ms (5.2%)  199.8 ms       188.4 ms  11 of 19     472.1 ms
 
 Least memory      default
@@ -28,9 +28,9 @@ live data       ▁▁▁▂▂▂▂▂▂▂▂▂▂▂▂▂▂▂▂▂▃�
 default         ▁▁▁▂▂▃▃▃▃▃▃▃▃▃▃▃▃▃▃▃▆██▆▆▅▃▃▃▃▃▃▃▃▃▃▃▃▃▃▃▃▅█▆▄▄▃▃▃▃▃▃▃▃▃▃▃▃▃▃▃▃▃
                 ++++ + + . .........+++......... .........+++............ ......
 fixed           ▁▁▁▂▂▂▃▃▃▃▃▃▃▃▃▃▃▃▃▃▆██▆▆▇▇██▃▃▃▃▃▃▃▃▃▃▃▃▃▆█▇▆▆▃▄▃▃▃▃▃▃▃▃▃▃▃▃▃▃▂
-                ++ + + + ++ + + .+ +++!    ..++ + + ++ + ++++++ + ++ + + .+ + +
+                ++ + + + ++ + + ++ +++!    ..++ + + ++ + ++++++ + ++ + + .+ + +
 roomy,gain=100  ▁▁▁▂▂▃▃▄▄▃▃▄▄▅▅▆▃▃▄▄▇████▅▆▆▇▇██▃▃▄▄▅▅▆▃▃▄███▆▄▅▅▆▆▇▇██▃▃▄▄▅▅▆▃▃
-                + +    ++     ..    +!+..     ..     ..   +!+.       ..      .
+                + +    ++     ..    +!+..     ..     ..   +!+.       ..     ..
 
 A full bar is 400.0 MiB, or an allocation rate of 1.5 GiB/s.
 Under each heap:  . collecting   + the program assists   ! the program is stalled
@@ -94,9 +94,10 @@ Without `--try`, all the presets are compared: `default`, `fixed` (trigger=90,ga
 The proofs start from the rows as they were read, and end at the figures that the views are given.
 They hold for every trace, machine and setting. src/demand.stet says what a trace has live.
 
-- **Lifetimes.** A row's bytes get the lifetimes of its kind, and are spread evenly over its steps.
-  However the rows are cut, each lifetime gets its percent of the kind's bytes so far, to within half
-  a byte for each lifetime that the kind has.
+- **Lifetimes.** A row's bytes get the lifetimes of its kind, and are spread evenly over its steps:
+  any stretch of a row gets its share of each lifetime's bytes, to within a byte. However the rows
+  are cut, each lifetime gets its percent of the kind's bytes so far, to within half a byte for each
+  lifetime that the kind has.
 - **Bytes.** Bytes allocated equal live, unreclaimed and freed bytes exactly, and add up to the
   trace's. Live bytes are never freed: at each step, they're just those of the trace whose lifetime
   isn't over.

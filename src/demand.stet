@@ -6,11 +6,18 @@ import ./lifetimes { Batch }
 import ./population { Birth }
 import ./workload { Phase }
 
-// What a batch allocates in one of its phase's steps: an even part, with any odd bytes coming last.
+// The whole bytes that a batch has allocated, at an even rate, after some of its phase's steps.
+pub spec fn given_after(batch: Batch, steps: Int, done: Int) -> Int {
+  require steps >= 1
+
+  batch.bytes * done / steps
+}
+
+// What a batch allocates in one of its phase's steps.
 pub spec fn part_of(batch: Batch, steps: Int, offset: Int) -> Int {
   require steps >= 1
 
-  batch.bytes / steps + if offset >= steps - batch.bytes % steps { 1 } else { 0 }
+  given_after(batch, steps, offset + 1) - given_after(batch, steps, offset)
 }
 
 // Any stretch of a phase gets its share of a batch, to within less than a byte. So rounding can't
@@ -20,6 +27,14 @@ pub proof fn parts_are_even(batch: Batch, steps: Int, from: Int, to: Int) {
 
   spec given = range_list(from, to).sum(offset => part_of(batch, steps, offset))
   claim -steps < given * steps - batch.bytes * (to - from) < steps
+  claim given == given_after(batch, steps, to) - given_after(batch, steps, from)
+
+  if from < to { parts_are_even(batch, steps, from, to - 1) }
+}
+
+// The bytes that a phase has allocated after some of its steps.
+pub spec fn allocated_after(phase: Phase, done: Int) -> Int {
+  phase.batches.sum(batch => given_after(batch, phase.steps, done))
 }
 
 // A phase's allocations in one of its steps. Each keeps the lifetime of its batch.

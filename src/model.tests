@@ -15,7 +15,12 @@ fn objects_by_step(case: Case) -> List<List<Object>> {
     for offset in 0..row.steps {
       objects = case.kinds[row.kind].map(share => {
         total = row.bytes * share.percent / 100
-        Object { bytes: (total + offset) / row.steps, born: by_step.size, lifetime: share.lifetime }
+        carried = total * offset % row.steps
+        Object {
+          bytes: (carried + total) / row.steps,
+          born: by_step.size,
+          lifetime: share.lifetime,
+        }
       })
 
       by_step.push(objects)

@@ -1,10 +1,7 @@
 // Plays a trace under several settings side by side. They share one population of objects, since
 // each step is the same useful work under all of them, however long it takes.
-part proofs/spreading
-
 import ./demand
-import ./lifetimes { Batch }
-import ./population { Birth, Population, StepCount }
+import ./population { Population, StepCount }
 import ./runtime { Machine, Runtime, Tick }
 import ./setting { Setting }
 import ./workload { Phase, Workload }
@@ -114,13 +111,10 @@ fn Simulation.play<E>(edit self, phase: Phase, observe: fn(Simulation) fails E) 
 
   claim if succeeds { show_step.calls.size == phase.steps }
 
-  var pending = copy phase.batches
-  for done in 0..phase.steps {
-    // What's pending is just the even parts of the steps that are left.
-    invariant is_left_after(pending, phase, done)
+  for offset in 0..phase.steps {
+    invariant @allocated == old @allocated + demand.allocated_after(phase, offset)
 
-    proof spreads_evenly(pending, phase, done, @population.now + 1)
-    @step(edit pending, phase.steps - done)
+    @step(phase, offset)
     show_step(self, observe)
   }
 }
@@ -128,14 +122,13 @@ fn Simulation.play<E>(edit self, phase: Phase, observe: fn(Simulation) fails E) 
 // A claim can count the calls of a function, but not those of a closure.
 fn show_step<E>(now: Simulation, observe: fn(Simulation) fails E) { observe(now) }
 
-fn Simulation.step(edit self, edit pending: List<Batch>, steps_left: StepCount) {
-  proved require next_births(pending, steps_left, @population.now + 1)
+fn Simulation.step(edit self, phase: Phase, offset: Size) {
+  proved require offset < phase.steps
+  proved require demand.births_in(phase, offset, @population.now + 1)
     == demand.births_at(@trace, @population.now + 1)
 
-  claim is_rest_of(pending, old pending, steps_left)
-  claim @allocated + pending.sum(batch => batch.bytes)
-    == old @allocated + (old pending).sum(batch => batch.bytes)
-  claim if steps_left == 1 { pending.sum(batch => batch.bytes) == 0 }
+  claim @allocated - old @allocated
+    == demand.allocated_after(phase, offset + 1) - demand.allocated_after(phase, offset)
   claim @population.now == old @population.now + 1
 
   // Each tick lists just the collections that its run ended in this step.
@@ -149,7 +142,7 @@ fn Simulation.step(edit self, edit pending: List<Batch>, steps_left: StepCount) 
 
   step = @population.now
   died = @population.age()
-  @born = allocate_part(edit @population, edit pending, steps_left)
+  @born = allocate_part(edit @population, phase, offset)
   @allocated += @born
   if @first_excess is not none { return }
   if @population.live > @machine.ceiling {
@@ -181,27 +174,25 @@ spec fn Run.has_stepped(self, before: Runtime, died: Int, born: Int) -> Bool {
     and @runtime.finished == before.finished + @tick.finished
 }
 
-// Allocates one step's part of each pending batch, and returns the bytes in all.
-fn allocate_part(
-  edit population: Population,
-  edit pending: List<Batch>,
-  steps_left: StepCount,
-) -> Size {
-  claim pending.sum(batch => batch.bytes) == (old pending).sum(batch => batch.bytes) - result
-  claim if steps_left == 1 { pending.sum(batch => batch.bytes) == 0 }
+// Allocates what a phase does in one of its steps, and returns the bytes in all.
+fn allocate_part(edit population: Population, phase: Phase, offset: Size) -> Size {
+  proved require offset < phase.steps
+
+  claim result == demand.allocated_after(phase, offset + 1) - demand.allocated_after(phase, offset)
   claim population.live == old population.live + result and population.now == old population.now
   claim population.peak == max(old population.peak, population.live)
-  claim population.births
-    == old population.births + next_births(old pending, steps_left, population.now)
-  claim is_rest_of(pending, old pending, steps_left)
+  claim population.births == old population.births + demand.births_in(phase, offset, population.now)
 
   var born = 0
-  for edit batch in pending {
-    bytes = batch.bytes / steps_left
+  for batch in phase.batches {
+    // Rounding the running total spreads the odd bytes over the whole phase.
+    bytes =
+      prorated(batch.bytes, offset + 1, phase.steps) - prorated(batch.bytes, offset, phase.steps)
     population.allocate(bytes, batch.lifetime)
-    batch.bytes -= bytes
     born += bytes
   }
 
   born
 }
+
+fn prorated(bytes: Size, done: Size, steps: StepCount) -> Size { Size(i128(bytes) * done / steps) }

@@ -6,7 +6,7 @@ fn machine(ceiling: Size) -> Machine { Machine { scan_speed: 100_000, ceiling, p
 test "a phase's bytes are spread over its steps" {
   var births = List<Size>()
   _ = simulate(trace("4ms,10,cache\n1ms,0,"), machine(99), [], now => births.push(now.born))
-  expect births == [2, 2, 3, 3, 0]
+  expect births == [2, 3, 2, 3, 0]
 }
 
 test "live data that is exactly at the ceiling fits, and one byte more doesn't" {
@@ -40,7 +40,8 @@ fn live_by_step(workload: Workload) -> List<Int> {
   for phase in workload.phases {
     for step in 0..phase.steps {
       for batch in phase.batches {
-        extra = if phase.steps - step <= batch.bytes % phase.steps { 1 } else { 0 }
+        odd = batch.bytes % phase.steps
+        extra = if odd * step % phase.steps + odd >= phase.steps { 1 } else { 0 }
         death: Int? = if batch.lifetime is :steps(count) { live.size + count } else { none }
         objects.push((batch.bytes / phase.steps + extra, death))
       }
