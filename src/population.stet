@@ -18,6 +18,7 @@ spec fn Birth.dying_bytes(self, step: Int) -> Int {
 }
 
 pub type Population {
+  pub readonly end: Size,  // when the trace ends
   pub readonly now: Size = 0,
   pub readonly live: Size = 0,
   pub readonly peak: Size = 0,     // the most that has been live
@@ -34,7 +35,10 @@ pub type Population {
     }
   }
 
-pub fn Population.new() -> Population { Population {} }
+  // Memory goes only to groups that have bytes, and that will die before the trace is over.
+  claim every step, bytes in @groups { @now < step <= @end and bytes > 0 }
+
+pub fn Population.new(end: Size) -> Population { Population { end } }
 
 pub fn Population.allocate(edit self, bytes: Size, lifetime: Lifetime) {
   claim @live == old @live + bytes and @now == old @now

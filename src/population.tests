@@ -3,7 +3,7 @@ import ./runtime { Machine }
 import ./simulation
 
 test "objects die when their lifetime is over, together with others that are due" {
-  var population = Population.new()
+  var population = Population.new(4)
   population.allocate(1, :steps(1))
   population.allocate(20, :steps(3))
   population.allocate(500, :forever)

@@ -13,7 +13,7 @@ pub type Simulation {
   pub readonly trace: ProofOnly<List<Phase>>,
   pub readonly settings: ProofOnly<List<Setting>>,
   pub readonly machine: Machine,
-  pub readonly population: Population = Population.new(),
+  pub readonly population: Population,
   pub readonly allocated: Size = 0,
   pub readonly born: Size = 0,  // in the latest step
 
@@ -63,7 +63,8 @@ pub fn simulate<E>(
 ) -> Simulation {
   // The whole trace is played, to the byte.
   claim if succeeds {
-    result.allocated == workload.bytes and result.population.now == workload.steps
+    result.allocated == workload.bytes
+      and result.population.now == result.population.end == workload.steps
   }
 
   claim if succeeds {
@@ -79,6 +80,7 @@ pub fn simulate<E>(
     trace: proof_only(workload.phases),
     settings: proof_only(settings),
     machine,
+    population: Population.new(workload.steps),
     runs,
   }
 
