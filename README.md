@@ -45,6 +45,8 @@ Under each heap:  . collecting   + the program assists   ! the program is stalle
 
 It exits with 0 after a comparison, 1 if no tuning can help, 2 for bad input, and 3 if output was
 lost. Six settings take about a second for each hour of a trace, plus the time to read its rows.
+Memory is about 16 bytes for each row and each lifetime of its kind, and up to about 120 MB for each
+hour of the longest lifetime that ends within the trace.
 
 ## The two files
 Each row of the trace is a stretch of the program's running time, in whole milliseconds, over which

@@ -30,7 +30,7 @@ pub type Population {
   claim @live <= @peak
 
   claim every step: Int {
-    if step > @now {
+    if @now < step <= @end {
       (@groups.get(step) else 0) == @births.sum(birth => birth.dying_bytes(step))
     }
   }
@@ -47,12 +47,17 @@ pub fn Population.allocate(edit self, bytes: Size, lifetime: Lifetime) {
 
   @live += bytes
   @peak = max(@peak, @live)
-  if lifetime is :steps(count) { @groups.get_or_insert(@now + count, 0) += bytes }
+  if bytes > 0 and lifetime is :steps(count) and @now + count <= @end {
+    @groups.get_or_insert(@now + count, 0) += bytes
+  }
+
   @births = proof_only(@births + [Birth { at: @now, bytes, lifetime }])
 }
 
 // Moves on by one step, and returns the bytes that died.
 pub fn Population.age(edit self) -> Size {
+  proved require @now < @end
+
   claim @live == old @live - result and @now == old @now + 1
   claim @births == old @births and @peak == old @peak
 

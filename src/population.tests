@@ -31,5 +31,5 @@ fn most_groups(rows: Str) -> Size {
 // Nine tenths of a request live for 5 ms, and the rest for 50 ms.
 test "no group is kept for objects that outlive the trace, or for no bytes" {
   expect most_groups("50ms,5000,request") == 5
-  expect most_groups("1s,1,request") == 1
+  expect most_groups("1s,1,request\n1s,0,") == 1
 }

@@ -99,6 +99,7 @@ pub fn simulate<E>(
 
 fn Simulation.play<E>(edit self, phase: Phase, observe: fn(Simulation) fails E) {
   proved require demand.comes_next(@trace, @population.now, phase)
+  proved require @population.now + phase.steps <= @population.end
 
   claim if succeeds {
     @allocated == old @allocated + phase.batches.sum(batch => batch.bytes)
@@ -125,7 +126,7 @@ fn Simulation.play<E>(edit self, phase: Phase, observe: fn(Simulation) fails E) 
 fn show_step<E>(now: Simulation, observe: fn(Simulation) fails E) { observe(now) }
 
 fn Simulation.step(edit self, phase: Phase, offset: Size) {
-  proved require offset < phase.steps
+  proved require offset < phase.steps and @population.now < @population.end
   proved require demand.births_in(phase, offset, @population.now + 1)
     == demand.births_at(@trace, @population.now + 1)
 
