@@ -8,12 +8,14 @@ test "sizes are read in decimal and binary units" {
 
 expect size_text(1023) == "1023 B"
 expect size_text(1536) == "1.5 KiB"
+expect size_text(1_048_575) == "1.0 MiB"
 expect size_text(64 << 20) == "64.0 MiB"
 expect size_text(1 << 56) == "64.0 PiB"
 
 expect time_text(0) == "0"
 expect time_text(7) == "7 us"
 expect time_text(1950) == "2.0 ms"
+expect time_text(9_999_950) == "10.0 s"
 expect time_text(12_340_000) == "12.3 s"
 
 expect position_text(2005) == "2.005 s"
