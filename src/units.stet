@@ -21,11 +21,15 @@ pub ByteSize is FromText {
   }
 }
 
-// Writes `amount / unit` to one decimal place.
-pub fn tenths(amount: i128, unit: i128) -> Text {
+fn rounded_tenths(amount: i128, unit: i128) -> i128 {
   require amount >= 0 and unit > 0
 
-  rounded = (amount * 10 + unit / 2) / unit
+  (amount * 10 + unit / 2) / unit
+}
+
+// Writes `amount / unit` to one decimal place.
+pub fn tenths(amount: i128, unit: i128) -> Text {
+  rounded = rounded_tenths(amount, unit)
   "{rounded / 10}.{rounded % 10}"
 }
 
@@ -35,7 +39,7 @@ pub fn size_text(bytes: i128) -> Text {
   if bytes < 1024 { return "{bytes} B" }
   var unit: i128 = 1024
   for name in ["KiB", "MiB", "GiB", "TiB"] {
-    if bytes < unit * 1024 { return "{tenths(bytes, unit)} {name}" }
+    if rounded_tenths(bytes, unit) < 1024 * 10 { return "{tenths(bytes, unit)} {name}" }
     unit *= 1024
   }
 
@@ -48,7 +52,7 @@ pub fn time_text(time: Micros) -> Text {
 
   if time == 0 { return "0" }
   if time < 1000 { return "{time} us" }
-  if time < 10_000_000 { return "{tenths(time, 1000)} ms" }
+  if rounded_tenths(time, 1000) < 10_000 * 10 { return "{tenths(time, 1000)} ms" }
   "{tenths(time, 1_000_000)} s"
 }
 
