@@ -308,6 +308,13 @@ test "bad input is refused, with its place" with scenarios {
   })
 }
 
+test "a time that's too long is refused with the limit" with scenarios {
+  with_tool(() => {
+    write_file("trace", "duration,bytes,kind\n3000000h,1,cache\n")
+    expect run_command(small).stderr.contains("292 years")
+  })
+}
+
 test "a machine that can't run anything is refused" with scenarios {
   with_tool(() => {
     expect run_command("trace lifetimes --scan 0 --ceiling 1")
