@@ -315,6 +315,22 @@ test "a time that's too long is refused with the limit" with scenarios {
   })
 }
 
+// Just past the limit that a message names, a time is refused, and up to it, it's read.
+test "each time in the files may be as long as its refusal says" with scenarios {
+  hours = 292 * 8766
+  too_long = "{each(hours + 8766, hours * 1000, Int.max_value())}h"
+  with_tool(() => {
+    (duration, lifetime) = each((too_long, "1s"), ("1s", too_long))
+    write_file("trace", "duration,bytes,kind\n{duration},1,a\n")
+    write_file("lifetimes", "kind,percent,lifetime\na,100,{lifetime}\n")
+    result = run_command(small)
+    expect result.exit_code == 2 and result.stderr.contains(" 292 years")
+  })
+
+  mixes = lifetimes.read("kind,percent,lifetime\na,100,{hours}h\n")
+  expect workload.read("duration,bytes,kind\n{hours}h,1,a\n", mixes).steps == hours * 3_600_000
+}
+
 test "a machine that can't run anything is refused" with scenarios {
   with_tool(() => {
     expect run_command("trace lifetimes --scan 0 --ceiling 1")
