@@ -29,7 +29,7 @@ pub fn read(text: Str) -> Map<Text, Mix> {
   var shares_by_kind = Map<Text, List<Share>>()
   each_row<Row>(text, (line, row) => {
     lifetime = parse_lifetime(row.lifetime) else fail BadInput {
-      message: "line {line}: lifetime: must be forever or a time such as 20ms",
+      message: "line {line}: lifetime: must be forever or a time of up to 292 years, as in 20ms or 36h",
     }
 
     shares_by_kind.get_or_insert(row.kind, []).push(Share { percent: row.percent, lifetime })

@@ -68,7 +68,7 @@ test "a lifetime is rounded up to at least one step" {
 test "a mistake is reported with its place" {
   expect mistake("a,60,1s\na,39.5,2s\n") == `the percents of "a" add up to 99.5, and not 100`
   expect mistake("a,100,{each("-1ms", "5", "soon")}\n")
-    == "line 2: lifetime: must be forever or a time such as 20ms"
+    == "line 2: lifetime: must be forever or a time of up to 292 years, as in 20ms or 36h"
   expect mistake("a,101,1s\na,-1,1s\n") == "line 2: percent: must be from 0 to 100"
   expect mistake("a,100\n") == "line 2: a row has a different number of cells than the header"
 }

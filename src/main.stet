@@ -29,7 +29,7 @@ data Options {
   lifetimes: cli.File,  // CSV with the columns kind, percent and lifetime
   scan: PositiveSize,  // how much the collector scans in a second, such as 500MiB
   ceiling: PositiveSize,  // the most memory that the heap may take
-  pause: Pause = 100us,  // how long the program stops when a collection starts
+  pause: Pause = 100us,  // how long a collection's start stops the program, in whole microseconds
   settings: List<Text>,  // a setting to compare, such as lean or growth=50,gain=100
   burst: ByteSize?,  // a burst allocates more than this in a second (twice the median by default)
   view: View = :summary,  // what to print

@@ -308,13 +308,6 @@ test "bad input is refused, with its place" with scenarios {
   })
 }
 
-test "a time that's too long is refused with the limit" with scenarios {
-  with_tool(() => {
-    write_file("trace", "duration,bytes,kind\n3000000h,1,cache\n")
-    expect run_command(small).stderr.contains("292 years")
-  })
-}
-
 // Just past the limit that a message names, a time is refused, and up to it, it's read.
 test "each time in the files may be as long as its refusal says" with scenarios {
   hours = 292 * 8766

@@ -50,7 +50,7 @@ fn Workload.add_row(edit self, row: Row, edit kinds: Map<Text, Divider>) {
   }
 
   steps = parse_steps(row.duration) else fail BadInput {
-    message: "duration: must be one or more whole milliseconds, as in 250ms or 2s",
+    message: "duration: must be whole milliseconds from 1ms to 292 years, as in 250ms or 36h",
   }
 
   all_bytes = Size.of(@bytes + row.bytes.bytes)

@@ -24,7 +24,7 @@ test "each row becomes a phase" {
 test "a mistake is reported with its place" {
   expect mistake("") == "the trace has no rows"
   expect mistake("1s,1,cache\n{each("0", "-1s", "1500us", "10", "")},1,cache")
-    == "line 3: duration: must be one or more whole milliseconds, as in 250ms or 2s"
+    == "line 3: duration: must be whole milliseconds from 1ms to 292 years, as in 250ms or 36h"
   expect mistake("1s,-1,cache")
     == "line 2: bytes: must be a size such as 4096, 500kB or 64MiB, up to 64PiB"
   expect mistake("1s,1,other") == `line 2: kind: no lifetimes are given for "other"`
