@@ -224,11 +224,25 @@ pub fn Runtime.step(edit self, died: Size, born: Size) -> Tick {
     collection.live == old @ledger.live - died and collection.start_step == old @steps
   }
 
+  // It finds the heap as it was, less what earlier ones have freed in this step.
+  claim every at in old @ledger.collections_started..@ledger.collections_started {
+    @collections()[at].start_heap
+      == (old @ledger).used() - @finished[old @finished.size..at].sum(earlier => earlier.freed)
+  }
+
   // The program stalls only when its allocation doesn't fit.
   spec fits = (old @ledger).used() + born <= (old @machine).ceiling
   claim if fits { result.lost.stalled == 0 }
 
-  // Then it does stall, unless there's nothing to scan.
+  // It waits for a second collection only if the first one didn't make room.
+  claim every at, collection in result.finished {
+    if collection.stalled > 0 {
+      (old @ledger).used() - result.finished[..at].sum(earlier => earlier.freed) + born
+        > @machine.ceiling
+    }
+  }
+
+  // If its allocation doesn't fit, it does stall, unless there's nothing to scan.
   claim if not fits and (old @running is not none or died < old @ledger.live) {
     result.lost.stalled > 0
   }
