@@ -50,6 +50,8 @@ Options is cli.Cli {
 type Failure = bad_input(Text) | write_failed(Text)
 
 fn read_settings(texts: [Text]) -> List<Setting> {
+  claim if succeeds and not texts.is_empty() { result.map(each => each.name) == texts }
+
   if texts.is_empty() { return setting.presets }
   texts.map(text => {
     setting.parse(text) catch e { fail Failure.bad_input("--try {text}: {e.message}") }
@@ -119,6 +121,20 @@ fn run(options: Options) -> u8 {
           0
         }
     }
+  }
+
+  // What's compared is the trace, the machine and the settings that were given.
+  claim before comparison.compare(scenario, settings) {
+    read_workload(_) returned scenario.workload
+      and read_settings(options.settings) returned settings
+      and scenario.machine.scan_speed == options.scan.bytes
+      and scenario.machine.ceiling == options.ceiling.bytes
+      and scenario.machine.pause_micros == options.pause.micros()
+  }
+
+  // The view that was asked for is given that comparison.
+  claim before print_view(view, scenario, compared, _) {
+    view == options.view and comparison.compare(scenario, _) returned compared
   }
 
   settings = read_settings(options.settings)
