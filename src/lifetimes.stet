@@ -128,7 +128,7 @@ pub fn Mix.split(self, bytes: Size) -> List<Batch> {
 
 // Divides one kind's bytes, a row at a time. It rounds the kind's running total, since rounding
 // each row alone could lose a small share from every one of them.
-pub type Divider { pub readonly mix: Mix, total: Size, given: List<Batch> }
+pub type Divider { pub readonly mix: Mix, pub readonly total: Size, given: List<Batch> }
   // However the bytes came, each lifetime has been given its percent of them all.
   claim @mix.is_divided_into(@given, @total)
   claim @given.sum(batch => batch.bytes) == @total
@@ -148,7 +148,7 @@ pub spec fn Divider.has_given(self, batches: [Batch], before: Divider) -> Bool {
 
 pub fn Divider.divide(edit self, bytes: Size) -> List<Batch> {
   claim result.sum(batch => batch.bytes) == bytes
-  claim @has_given(result, old self)
+  claim @has_given(result, old self) and @total == old @total + bytes
 
   @total += bytes
   before = replace(edit @given, @mix.split(@total))

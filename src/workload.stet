@@ -25,6 +25,8 @@ pub fn read(text: Str, mixes: Map<Text, Mix>) -> Workload {
   var workload = Workload {}
   var kinds = Map.of_pairs(mixes.map((kind, mix) => (kind, Divider.new(mix))))
   lifetimes.each_row<Row>(text, (line, row) => {
+    invariant divided_bytes(kinds) == workload.bytes
+
     workload.add_row(row, edit kinds) catch e {
       fail BadInput { message: "line {line}: {e.message}" }
     }
@@ -34,7 +36,15 @@ pub fn read(text: Str, mixes: Map<Text, Mix>) -> Workload {
   workload
 }
 
+spec fn divided_bytes(kinds: Map<Text, Divider>) -> Int {
+  kinds.values().sum(divider => divider.total)
+}
+
 fn Workload.add_row(edit self, row: Row, edit kinds: Map<Text, Divider>) {
+  // The kinds' running totals have all the earlier rows in them, so no small share is lost.
+  proved require divided_bytes(kinds) == @bytes
+
+  claim divided_bytes(kinds) == @bytes
   claim if succeeds { @bytes == old @bytes + row.bytes.bytes }
 
   // The row becomes one more phase, as long as it says, and with the lifetimes of its own kind.
