@@ -1,7 +1,7 @@
 # Notes
 
 ## Open questions
-SPEC.md is a short brief, so these were decided here. Each changes the numbers in a report.
+SPEC.md is a short brief, so these were decided here. Each changes what a user gets.
 
 - **Do objects age while the program is stalled?** No. Lifetimes count the program's own running
   time, since a stopped program lets go of nothing. So live data is the same under every setting,
@@ -10,8 +10,19 @@ SPEC.md is a short brief, so these were decided here. Each changes the numbers i
   program loses time only to a short pause at each start, to assists and to stalls.
 - **What is a burst, and when has a program recovered?** A burst allocates at more than twice the
   trace's median rate. Recovery ends with the first on-time collection that began after the burst.
+  That's about the collector keeping up, and not about memory. So a burst whose objects live for
+  10 s can be recovered from in 128 ms, before the heap has even peaked. And a setting so roomy that
+  it's never late, and never collects again, shows `never`. The alternative is to end recovery when
+  the heap is back to where it was before the burst.
+- **Is a millisecond fine enough?** It's taken to be. All that a step allocates is live at once, so
+  live data can be overstated by a millisecond's allocation. At 1 GB/s, objects that live for 10 us
+  count as 1 MB and not 10 kB, and no tuning can help under a ceiling between the two. The
+  alternative is an option for a shorter step.
 - **Is the ceiling hard?** Yes. The program stalls rather than cross it. Live data that is exactly
   at the ceiling fits.
+- **How long and how detailed can a trace be?** There's no practical limit, and no warning. Every
+  millisecond is stepped, even an idle one, so a year takes hours. 60,000 rows of a kind with 1,000
+  lifetimes take 1 GB. The alternatives are to refuse such input, or to step it more coarsely.
 
 ## Rules that must always hold
 1. Every byte allocated is live, unreclaimed or freed, exactly, and the bytes allocated are the
@@ -27,6 +38,8 @@ SPEC.md is a short brief, so these were decided here. Each changes the numbers i
    those is negative.
 
 ## Other rules
+- A fraction of a byte in a size with a unit (1.1KiB), or of a nanosecond in a time in the files, is
+  dropped before any other rule applies.
 - A lifetime is rounded up to whole milliseconds, and is at least one.
 - A kind's percents have up to four decimal places. A row's bytes are divided among them first, and
   each part is then spread over the row's steps. A byte is allocated in the step that completes it.

@@ -43,8 +43,10 @@ Under each heap:  . collecting   + the program assists   ! the program is stalle
 - `--burst 300MiB` makes a burst whatever allocates more than that in a second. Otherwise it's
   whatever allocates at more than twice the trace's median rate.
 
-It exits with 0 after a comparison, 1 if no tuning can help, 2 for bad input, and 3 if output was
-lost. Six settings take about a second for each hour of a trace, plus the time to read its rows.
+It exits with 0 after a comparison, 1 if no tuning can help, 2 for bad input, 3 if output was
+lost, and 141 if its reader closed the pipe.
+
+Six settings take about a second for each hour of a trace, plus the time to read its rows.
 Memory is about 16 bytes for each row and each lifetime of its kind, and up to about 120 MB for each
 hour of the longest lifetime that ends within the trace.
 
@@ -105,19 +107,20 @@ They hold for every trace, machine and setting. src/demand.stet says what a trac
   isn't over.
 - **The verdict** is that no tuning can help, with exit code 1, exactly when the trace's live data
   exceeds the ceiling. The most live data, and the first step that doesn't fit, are exact. Otherwise
-  each setting that was given is scored, in order, on the whole trace.
+  each setting that was given is scored, in order, on the whole trace and the machine that was given.
 - **Memory.** A step's heap is what was there, plus what it allocated, less what was freed first.
   The peak is the largest of those, and never exceeds the ceiling.
-- **Collections** never overlap. Each frees just what was dead when it started, and lasts as long as
-  scanning the live data takes, or at most a step longer. Each is counted once, and is passed to the
-  views once, with the step that ends it. If the program ever assisted or stalled, some
-  collection counts as late.
+- **Collections** never overlap. Each frees just what was dead when it started. After its pause, it
+  lasts as long as scanning the live data takes with any assists, or at most a step longer. Each is
+  counted once, and is passed to the views once, with the step that ends it. If the program ever
+  assisted or stalled, some collection counts as late.
 - **Time.** Elapsed time is useful work plus pauses, assists and stalls, and none is negative. Each
-  collection costs one pause. The program stalls only when its allocation doesn't fit, and then for
-  just the rest of the scans that it waits for. It assists no more than its setting allows.
+  collection costs one pause. The program waits for a collection only if its allocation still
+  doesn't fit, and then for just the rest of the scan. It assists no more than its setting allows.
 
 Only tested:
-- Reading the files and options, and matching each kind's name with its lifetimes.
+- Reading the files, the options and a setting's knobs, that every row is taken once and in order,
+  and matching each kind's name with its lifetimes.
 - When a collection starts, how the goal and the trigger move, when an assist is due, the runway that
   was needed, and whether a collection overran its goal.
 - Bursts, recovery, the longest pause and the winners.
@@ -125,6 +128,7 @@ Only tested:
 
 For those, all three views are compared in full with a slow model (src/model.tests), on drawn traces
 of up to 200 steps. That model has the same rules, so it can't show that a real collector keeps them.
+Live data is also compared with what exact, even rates would give.
 
 Checked at run time: overflow, indexes, and that rounding never makes a lifetime's share of a row
 negative. A failed check would stop the command, and no proof rules that out. They're tested with the

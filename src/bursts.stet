@@ -54,7 +54,7 @@ pub fn find(workload: Workload, threshold: Rate) -> List<Burst> {
 }
 
 // A program has recovered from a burst when a collection that started after it has ended on time.
-// By then the garbage of the burst is gone, and the collector is keeping up again.
+// By then the collector is keeping up again, though objects of the burst may still be live.
 pub type Recovery {
   burst_ends: List<Micros> = [],
   pub readonly times: List<Micros> = [],  // for the first bursts, as far as it has recovered
