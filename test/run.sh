@@ -44,3 +44,11 @@ fi
 
 expect_exit 0 "$PROGRAM" --help
 expect_text out usage
+
+help_to_full_disk() { "$PROGRAM" "$1" > /dev/full; }
+if [ -c /dev/full ]; then
+  for flag in --help -h; do
+    expect_exit 3 help_to_full_disk "$flag"
+    expect_text err 'the output is incomplete'
+  done
+fi
