@@ -34,21 +34,25 @@ expect_text out 'No tuning can help'
 expect_exit 2 "$PROGRAM" missing missing --scan 1 --ceiling 1
 expect_text err 'no such file or folder'
 
-to_full_disk() { compare "$@" > /dev/full; }
-if [ -c /dev/full ]; then
-  for view in summary collections steps; do
-    expect_exit 3 to_full_disk --ceiling 400MiB --view "$view"
-    expect_text err 'the output is incomplete'
-  done
-fi
-
 expect_exit 0 "$PROGRAM" --help
 expect_text out usage
 
-help_to_full_disk() { "$PROGRAM" "$1" > /dev/full; }
-if [ -c /dev/full ]; then
-  for flag in --help -h; do
-    expect_exit 3 help_to_full_disk "$flag"
-    expect_text err 'the output is incomplete'
+# Whatever a command was going to print, and to exit with, it says so if that's lost.
+to_full_disk() { "$@" > /dev/full; }
+to_read_only_file() { "$@" 1< "$examples/trace.csv"; }
+expect_loss_reported() {
+  for lose in to_full_disk to_read_only_file; do
+    if [ "$lose" = to_full_disk ] && [ ! -c /dev/full ]; then continue; fi
+    expect_exit 3 "$lose" "$@"
+    expect_text err 'gcpace: the output is incomplete'
   done
-fi
+}
+
+for ceiling in 400MiB 150MiB; do
+  for option in --view=summary --view=collections --view=steps --help -h; do
+    expect_loss_reported compare --ceiling "$ceiling" "$option"
+  done
+done
+
+expect_loss_reported "$PROGRAM" --help
+expect_loss_reported "$PROGRAM" -h
