@@ -91,6 +91,13 @@ fn read_scenario(options: Options) -> Scenario {
   Scenario { bursts: bursts.find(workload, threshold), workload, machine }
 }
 
+// All of standard output goes through here, so that none is lost in silence.
+fn with_output(fill: fn(fn([u8]) fails io.Error) fails io.Error) {
+  io.with_stdout(fill) catch e {
+    fail Failure.write_failed("the output is incomplete: {e.text()}")
+  }
+}
+
 fn print_view(
   view: View,
   scenario: Scenario,
@@ -140,11 +147,20 @@ fn run(options: Options) -> u8 {
   settings = read_settings(options.settings)
   scenario = read_scenario(options)
   compared = comparison.compare(scenario, settings)
-  io.with_stdout(print => print_view(options.view, scenario, compared, print)) catch e {
-    fail Failure.write_failed("the output is incomplete: {e.text()}")
-  }
+  with_output(print => print_view(options.view, scenario, compared, print))
 
   if compared.verdict is :scored(_) { 0 } else { 1 }
+}
+
+// Returns the exit code.
+fn run_command_line() -> u8 {
+  options = cli.read<Options>("gcpace", prints_help: false) catch e {
+    if e.reason is not :help { return cli.report(e) }
+    with_output(print => for line in e.help { print("{line}\n") })
+    return 0
+  }
+
+  run(options)
 }
 
 // Prints the message on standard error, with any control characters escaped, and returns the code.
@@ -153,8 +169,7 @@ fn report_error(exit_code: u8, message: Str) -> u8 {
 }
 
 fn main() -> u8 {
-  options = cli.read<Options>("gcpace") catch e { return cli.report(e) }
-  run(options) catch failure {
+  run_command_line() catch failure {
     match failure {
       :bad_input(message) => report_error(2, message)
       :write_failed(message) => report_error(3, message)
