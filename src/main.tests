@@ -86,6 +86,91 @@ test "a quick recovery from only some of the bursts doesn't win" with scenarios 
   })
 }
 
+// Runs the command on these rows of the two files, and compares all that it prints.
+fn expect_report(trace_rows: Str, lifetime_rows: Str, options: Str, expected: Str) {
+  with_tool(() => {
+    write_file("trace", "duration,bytes,kind\n{trace_rows}")
+    write_file("lifetimes", "kind,percent,lifetime\n{lifetime_rows}")
+    expect run_command("trace lifetimes {options}") == CommandResult { stdout: expected }
+  })
+}
+
+test "one on-time collection among late ones doesn't end a recovery" with scenarios {
+  expected = """
+    Trace    51.000 s of work, 5.5 GiB allocated, at most 605.9 MiB live
+    Machine  680.0 MiB ceiling, scans 1.0 GiB/s, pauses 100 us for each collection
+    Bursts   20.000 s to 21.000 s
+
+    Setting  Peak memory         Lost time    Stalled  Longest pause        Late  Recovery
+    default    680.0 MiB  2931.7 ms (5.4%)     6.6 ms         2.4 ms   38 of 844    11.9 s
+    lean       680.0 MiB  4695.7 ms (8.4%)  1343.9 ms       125.6 ms  52 of 4059    13.1 s
+
+    Least memory      all alike
+    Least lost time   default
+    Fastest recovery  default
+
+                0                                                       51.000 s
+    allocation  ▂▂▂▂▂▂▂▂▂▂▂▂▂▂▂▂▂▂▂▂▂▂▂▂▂██▂▂▂▂▂▂▂▂▂▂▂▂▂▂▂▂▂▂▂▂▂▂▂▂▂▂▂▂▂▂▂▂▂▂▂▂▂
+    live data   ▁▁▁▁▁▁▁▁▁▁▁▁▁▁▁▁▁▁▁▁▁▁▁▁▁▆████████████▆▁▁▁▁▁▁▁▁▁▁▁▁▁▁▁▁▁▁▁▁▁▁▁▁▁
+    default     ▁▁▁▁▁▁▁▁▁▁▁▁▁▁▁▁▁▁▁▁▁▁▁▁▁▆█████████████▇▁▁▁▁▁▁▁▁▁▁▁▁▁▁▁▁▁▁▁▁▁▁▁▁
+                +........................++!+++++++++!..........................
+    lean        ▁▁▁▁▁▁▁▁▁▁▁▁▁▁▁▁▁▁▁▁▁▁▁▁▁▆█████████████▁▁▁▁▁▁▁▁▁▁▁▁▁▁▁▁▁▁▁▁▁▁▁▁▁
+                +........................++!!!!!!!!!!!!.........................
+
+    A full bar is 680.0 MiB, or an allocation rate of 600.0 MiB/s.
+    Under each heap:  . collecting   + the program assists   ! the program is stalled
+
+    """
+  expect_report(
+    "20s,2000MiB,request\n1s,600MiB,session\n30s,3000MiB,request\n",
+    "request,90,10ms\nrequest,10,500ms\nsession,100,10s\n",
+    "--scan 1024MiB --ceiling 680MiB --try default --try lean",
+    expected,
+  )
+}
+
+const until_second_burst = "1s,60MiB,cache\n4s,400MiB,request\n600ms,540MiB,upload\n"
+  + "5s,500MiB,request\n400ms,600MiB,request\n"
+
+const server_trace = until_second_burst + "5s,500MiB,request\n"
+
+const server_lifetimes =
+  "cache,100,forever\nrequest,90,10ms\nrequest,10,500ms\n" + "upload,70,20ms\nupload,30,400ms\n"
+
+test "a setting that is never late has a recovery of 0, and wins" with scenarios {
+  expected = """
+    Trace    16.000 s of work, 2.5 GiB allocated, at most 181.6 MiB live
+    Machine  16.0 GiB ceiling, scans 4.0 GiB/s, pauses 100 us for each collection
+    Bursts   5.000 s to 5.600 s, 10.600 s to 11.000 s
+
+    Setting                        Peak memory        Lost time  Stalled  Longest pause       Late  Recovery
+    lean                             234.5 MiB  419.9 ms (2.6%)        0         1.1 ms  66 of 156   10.0 ms
+    growth=1000,trigger=30,gain=0    540.4 MiB    1.4 ms (0.0%)        0         100 us    0 of 14         0
+
+    Least memory      lean
+    Least lost time   growth=1000,trigger=30,gain=0
+    Fastest recovery  growth=1000,trigger=30,gain=0
+
+                                   0                                                       16.000 s
+    allocation                     ▁▁▁▁▁▁▁▁▁▁▁▁▁▁▁▁▁▁▁▁▅▅▅▁▁▁▁▁▁▁▁▁▁▁▁▁▁▁▁▁▁▁██▁▁▁▁▁▁▁▁▁▁▁▁▁▁▁▁▁▁▁▁
+    live data                      ▁▁▁▁▁▁▁▁▁▁▁▁▁▁▁▁▁▁▁▁▁▁▁▁▁▁▁▁▁▁▁▁▁▁▁▁▁▁▁▁▁▁▁▁▁▁▁▁▁▁▁▁▁▁▁▁▁▁▁▁▁▁▁▁
+    lean                           ▁▁▁▁▁▁▁▁▁▁▁▁▁▁▁▁▁▁▁▁▁▁▁▁▁▁▁▁▁▁▁▁▁▁▁▁▁▁▁▁▁▁▁▁▁▁▁▁▁▁▁▁▁▁▁▁▁▁▁▁▁▁▁▁
+                                   .++.++..............+++...................+++...................
+    growth=1000,trigger=30,gain=0  ▁▁▁▁▁▁▁▁▁▁▁▁▁▁▁▁▁▁▁▁▁▁▁▁▁▁▁▁▁▁▁▁▁▁▁▁▁▁▁▁▁▁▁▁▁▁▁▁▁▁▁▁▁▁▁▁▁▁▁▁▁▁▁▁
+                                   ..  .       .       ..  ..      .       . ..       .       .
+
+    A full bar is 16.0 GiB, or an allocation rate of 1.5 GiB/s.
+    Under each heap:  . collecting   + the program assists   ! the program is stalled
+
+    """
+  expect_report(
+    server_trace,
+    server_lifetimes,
+    "--scan 4096MiB --ceiling 16384MiB --try lean --try growth=1000,trigger=30,gain=0",
+    expected,
+  )
+}
+
 test "--burst sets the rate that a burst exceeds" with scenarios {
   with_tool(() => {
     expect last_cell(run_command("{small} --burst 150kB").stdout, "Bursts") == "0.000 s to 0.002 s"
