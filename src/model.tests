@@ -223,10 +223,27 @@ pub fn bursts(case: Case) -> List<(Int, Int)> {
   found
 }
 
+// Returns the collections that decide the recovery from a burst that ends before this step.
+fn Outcome.taken_after(self, end: Int) -> List<Cycle> {
+  var taken = List<Cycle>()
+  for cycle in @cycles {
+    last_step = cycle.start_step + cycle.births.size - 1
+    if last_step < end or (cycle.ended is none and cycle.is_on_time()) { continue }
+    taken.push(cycle)
+    if taken.last_items(2).count(each => each.is_on_time()) == 2 { break }
+  }
+
+  taken
+}
+
 // Returns the time to recover from a burst that ends before this step.
 pub fn Outcome.recovery(self, end: Int) -> Int? {
-  cycle = try @cycles.first_where(cycle => cycle.start_step >= end and cycle.is_on_time())
-  (try cycle.ended) - @steps[end - 1].clock
+  if end == @steps.size { return none }
+  taken = @taken_after(end)
+  last_late = taken.find_last_where(cycle => not cycle.is_on_time()) else return 0
+  if last_late == taken.size - 1 { return none }
+  ended = taken[last_late].ended else panic("another collection followed it")
+  ended - @steps[end - 1].clock
 }
 
 // Without this, a change to the drawing could leave the comparisons with little to compare.
@@ -249,6 +266,15 @@ test "the drawn cases reach each kind of step and collection" {
     outcome = play(case, case.settings[0])
     bursts(case).count(((_, end)) => outcome.recovery(end) is not none) >= 2
   })
+
+  // Some recovery is 0, and some is longer.
+  recoveries = fitting.flat_map(case => case.settings.map(knobs => {
+    outcome = play(case, knobs)
+    bursts(case).map(((_, end)) => outcome.recovery(end))
+  }))
+
+  expect recoveries.any(times => times.has(0))
+  expect recoveries.any(times => times.any(each => each is some(time) and time > 0))
 
   // Some step waits for two collections.
   expect outcomes.any(outcome => {

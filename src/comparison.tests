@@ -1,0 +1,72 @@
+import ./cases { Case, Knobs }
+import ./lifetimes
+import ./model
+import ./runtime { Collection }
+
+// What followed a burst that ended before the trace did.
+data Aftermath {
+  burst_end: Micros,
+  collections: List<Collection>,  // those that ended in a later step
+  is_running_late: Bool,
+  recovery: Micros?,
+}
+
+fn aftermaths(case: Case, knobs: Knobs) -> List<Aftermath> {
+  trace = workload.read(case.trace_csv(), lifetimes.read(case.lifetimes_csv()))
+  machine = Machine { scan_speed: case.scan_speed, ceiling: case.ceiling, pause_micros: case.pause }
+  found = model.bursts(case).map(((start, end)) => Burst { start, end })
+  settings = [setting.parse(knobs.name())]
+  compared = compare(Scenario { workload: trace, machine, bursts: found }, settings)
+  :scored([score]) = compared.verdict else return []
+
+  var steps = List<Run>()
+  _ = simulation.simulate(trace, machine, settings, now => steps.push(now.runs[0]))
+  List.filled_by(found.count(burst => burst.end < steps.size), at => Aftermath {
+    burst_end: steps[found[at].end - 1].runtime.clock,
+    collections: steps[found[at].end..].flat_map(run => run.tick.finished),
+    is_running_late: score.runtime.unfinished() is some(running) and running.is_late(),
+    recovery: score.tally.recovery.times.get(at),
+  })
+}
+
+fn drawn_aftermaths(seed: u32) -> List<Aftermath> {
+  case = cases.draw(seed)
+  case.settings.flat_map(knobs => aftermaths(case, knobs))
+}
+
+test "a collector that is never late after a burst has a recovery of 0" (seed: u32) {
+  for after in drawn_aftermaths(seed) {
+    if not after.is_running_late and not after.collections.any(each => each.is_late()) {
+      expect after.recovery == 0
+    }
+  }
+}
+
+test "a recovery above 0 ends with a late collection, and the next is on time" (seed: u32) {
+  for after in drawn_aftermaths(seed) {
+    if after.recovery is some(time) and time != 0 {
+      at = after.collections.find_last_where(each => {
+        each.is_late() and each.ended == after.burst_end + time
+      })
+
+      expect at is some(late)
+        and after.collections.get(late + 1) is some(next)
+        and not next.is_late()
+    }
+  }
+}
+
+test "a collector that has recovered isn't late again until it has kept up twice running" (
+  seed: u32,
+) {
+  for after in drawn_aftermaths(seed) {
+    time = after.recovery else continue
+    timings = after.collections.map(each => if each.is_late() { "!" } else { "." }).join("")
+    if after.is_running_late { expect timings.contains("..") }
+    for at, collection in after.collections {
+      if collection.is_late() and collection.ended > after.burst_end + time {
+        expect timings[..at].contains("..")
+      }
+    }
+  }
+}
