@@ -8,12 +8,7 @@ SPEC.md is a short brief, so these were decided here. Each changes what a user g
   which is what makes "no tuning can help" true.
 - **Does the collector take processor time from the program?** No, it has a core of its own. The
   program loses time only to a short pause at each start, to assists and to stalls.
-- **What is a burst, and when has a program recovered?** A burst allocates at more than twice the
-  trace's median rate. Recovery ends with the first on-time collection that began after the burst.
-  That's about the collector keeping up, and not about memory. So a burst whose objects live for
-  10 s can be recovered from in 128 ms, before the heap has even peaked. And a setting so roomy that
-  it's never late, and never collects again, shows `never`. The alternative is to end recovery when
-  the heap is back to where it was before the burst.
+- **What is a burst?** It allocates at more than twice the trace's median rate.
 - **Is a millisecond fine enough?** It's taken to be. All that a step allocates is live at once, so
   live data can be overstated by a millisecond's allocation. At 1 GB/s, objects that live for 10 us
   count as 1 MB and not 10 kB, and no tuning can help under a ceiling between the two. The
@@ -36,6 +31,9 @@ SPEC.md is a short brief, so these were decided here. Each changes what a user g
    It assists no more than its setting allows.
 7. No time goes missing: elapsed time is useful work plus pauses, assists and stalls, and none of
    those is negative.
+8. A setting with no late collection has a recovery of 0 from every burst that ends before the trace
+   does.
+9. A recovery above 0 ends exactly where a late collection ends, and the next collection is on time.
 
 ## Other rules
 - A fraction of a byte in a size with a unit (1.1KiB), or of a nanosecond in a time in the files, is
@@ -54,7 +52,9 @@ SPEC.md is a short brief, so these were decided here. Each changes what a user g
   allocates nothing never assists.
 - Only allocation past the trigger, or a heap that's already past it, starts a collection. There's no
   timer, so a program that goes idle after a burst may never recover.
-- Fast rows are one burst only if they're adjacent. Recovery from a burst goes on through later ones.
+- Fast rows are one burst only if they're adjacent.
+- Each burst is judged by itself, so a setting can recover from a later one and not from an earlier.
+- A recovery of 0 counts as a recovery, in the table and for the winner.
 - Recovering from more bursts ranks above recovering quickly. Winners go by exact figures, and every
   setting that ties is named.
 - Places in a report are in the trace's time, which is the same under every setting. Lost time,

@@ -13,10 +13,10 @@ Trace    16.000 s of work, 2.5 GiB allocated, at most 181.6 MiB live
 Machine  400.0 MiB ceiling, scans 400.0 MiB/s, pauses 100 us for each collection
 Bursts   5.000 s to 5.600 s, 10.600 s to 11.000 s
 
-Setting         Peak memory          Lost time   Stalled  Longest pause      Late     Recovery
-default           390.9 MiB   1200.9 ms (7.0%)         0         1.1 ms  19 of 49     537.1 ms
-fixed             399.3 MiB  2043.2 ms (11.3%)    5.4 ms         5.4 ms  36 of 37  only 1 of 2
-roomy,gain=100    399.5 MiB    869.0 ms (5.2%)  199.8 ms       188.4 ms  11 of 19     472.1 ms
+Setting         Peak memory          Lost time   Stalled  Longest pause      Late  Recovery
+default           390.9 MiB   1200.9 ms (7.0%)         0         1.1 ms  19 of 49  184.0 ms
+fixed             399.3 MiB  2043.2 ms (11.3%)    5.4 ms         5.4 ms  36 of 37     never
+roomy,gain=100    399.5 MiB    869.0 ms (5.2%)  199.8 ms       188.4 ms  11 of 19   90.0 ms
 
 Least memory      default
 Least lost time   roomy,gain=100
@@ -91,8 +91,24 @@ Without `--try`, all the presets are compared: `default`, `fixed` (trigger=90,ga
 - **Lost time** is pauses, assists and stalls, and its percentage is of all the elapsed time.
 - **Longest pause** is the most time lost around one millisecond of useful work.
 - **Late** collections needed an assist, caused a stall or overran their goal.
-- **Recovery** lasts from the end of a burst to the end of the first on-time collection that started
-  after it. The table has the slowest. `never` and `only 1 of 2` mean that the trace ended first.
+- **Recovery** is how long the collector went on being late after a burst. The table has the slowest.
+  `never` and `only 1 of 2` mean that the trace ended first.
+
+### Recovery
+It measures the collector keeping up, and not memory. For each burst, take in order the collections
+that end in a step after the burst's last, including one that was under way when the burst ended. One
+that's still running when the trace ends is taken only if it's late so far. Go on through later
+bursts, and stop at the first two in a row that are on time, or when there are no more. The first of
+these that fits is the answer:
+
+1. No setting recovers from a burst that lasts to the trace's end.
+2. If none of those taken is late, or there are none, recovery is 0, or "at once".
+3. If the last one taken is late, the program has not recovered.
+4. Recovery is the elapsed time from the burst's end to the end of the last late one taken.
+
+The figure has two limits. Two on-time collections don't promise that no late one follows. And a
+program that never collects again after a late collection that outlasted the burst shows as not
+recovered.
 
 ## What's proved, and what's tested
 The proofs start from the rows as they were read, and end at the figures that the views are given.

@@ -53,11 +53,18 @@ pub fn find(workload: Workload, threshold: Rate) -> List<Burst> {
   bursts
 }
 
-// A program has recovered from a burst when a collection that started after it has ended on time.
-// By then the collector is keeping up again, though objects of the burst may still be live.
+// Times how long the collector goes on being late after each burst: to the end of the last late
+// collection before two in a row are on time. Objects of the burst may still be live by then.
+//
+// A collection counts for every burst that ended in an earlier step. Those are always the first
+// bursts, so their number stands for them, and a collection's cost doesn't grow with it.
 pub type Recovery {
-  burst_ends: List<Micros> = [],
-  pub readonly times: List<Micros> = [],  // for the first bursts, as far as it has recovered
+  clock: Micros = 0,              // after the latest step
+  burst_ends: List<Micros> = [],  // for the bursts that some step has followed
+  settled: List<Micros> = [],     // the times for those that have had two in a row on time
+  late_for: Size = 0,             // how many bursts the latest late collection counts for
+  late_until: Micros = 0,         // when that one ended
+  on_time_for: Size = 0,          // how many the latest collection counts for, or 0 if it was late
 }
 
 pub fn Recovery.new() -> Recovery { Recovery {} }
@@ -70,12 +77,33 @@ pub fn Recovery.record(
   clock: Micros,
   finished: [Collection],
 ) {
-  for collection in finished {
-    if collection.is_late() { continue }
-    while bursts.get(@times.size) is some(burst) and burst.end <= collection.start_step {
-      @times.push(collection.ended - @burst_ends[@times.size])
-    }
-  }
+  if bursts.get(@burst_ends.size) is some(burst) and burst.end < steps { @burst_ends.push(@clock) }
+  for collection in finished { @add(collection) }
+  @clock = clock
+}
 
-  if bursts.get(@burst_ends.size) is some(burst) and burst.end == steps { @burst_ends.push(clock) }
+fn Recovery.add(edit self, collection: Collection) {
+  if collection.is_late() {
+    @late_for = @burst_ends.size
+    @late_until = collection.ended
+    @on_time_for = 0
+  } else {
+    for at in @settled.size..@on_time_for { @settled.push(@time_late(at)) }
+    @on_time_for = @burst_ends.size
+  }
+}
+
+fn Recovery.time_late(self, at: Size) -> Micros {
+  if at < @late_for { @late_until - @burst_ends[at] } else { 0 }
+}
+
+// Returns the recovery from the burst at this index, or none if there wasn't one, for a trace that
+// ends here with this collection still running.
+pub fn Recovery.time(self, at: Size, unfinished: Collection?) -> Micros? {
+  if at >= @burst_ends.size { return none }  // The burst lasted to the trace's end.
+  if at < @settled.size { return @settled[at] }
+
+  is_still_late =
+    @on_time_for <= at < @late_for or (unfinished is some(running) and running.is_late())
+  if is_still_late { none } else { @time_late(at) }
 }

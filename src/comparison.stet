@@ -21,6 +21,9 @@ pub data Score { runtime: Runtime, tally: Tally }
 
 pub fn Score.name(self) -> Text { @runtime.pacer.setting.name }
 
+// Returns the time to recover from the burst at this index, or none if the trace ended first.
+pub fn Score.recovery(self, at: Size) -> Micros? { @tally.recovery.time(at, @runtime.unfinished()) }
+
 // The most that the trace ever has live, whatever the collector does.
 pub spec fn Scenario.most_live(self) -> Int { demand.most_live(@workload.phases, @workload.steps) }
 

@@ -25,7 +25,7 @@ fn aftermaths(case: Case, knobs: Knobs) -> List<Aftermath> {
     burst_end: steps[found[at].end - 1].runtime.clock,
     collections: steps[found[at].end..].flat_map(run => run.tick.finished),
     is_running_late: score.runtime.unfinished() is some(running) and running.is_late(),
-    recovery: score.tally.recovery.times.get(at),
+    recovery: score.recovery(at),
   })
 }
 

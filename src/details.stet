@@ -66,10 +66,10 @@ fn totals(runtime: Runtime) -> Text {
 fn recoveries(scenario: Scenario, score: Score) -> Text {
   var text = ""
   for at, burst in scenario.bursts {
-    text += if score.tally.recovery.times.get(at) is some(time) {
-      "Burst  {burst}: recovered {time_text(time)} later\n"
-    } else {
-      "Burst  {burst}: not recovered when the trace ended\n"
+    text += match score.recovery(at) {
+      some(0) => "Burst  {burst}: recovered at once\n"
+      some(time) => "Burst  {burst}: recovered {time_text(time)} later\n"
+      none => "Burst  {burst}: not recovered when the trace ended\n"
     }
   }
 

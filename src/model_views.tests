@@ -79,7 +79,8 @@ fn span(burst: (Int, Int)) -> Text { "{position_text(burst.0)} to {position_text
 
 fn recoveries(case: Case, outcome: Outcome) -> Text {
   lines = model.bursts(case).map(burst => if outcome.recovery(burst.1) is some(time) {
-    "Burst  {span(burst)}: recovered {time_text(time)} later\n"
+    delay: Text = if time > 0 { "{time_text(time)} later" } else { "at once" }
+    "Burst  {span(burst)}: recovered {delay}\n"
   } else {
     "Burst  {span(burst)}: not recovered when the trace ended\n"
   })

@@ -64,11 +64,21 @@ fn score_table(scores: [Score], burst_count: Size) -> Text {
       time_text(runtime.lost.stalled),
       time_text(score.tally.longest_pause),
       "{runtime.late_collections()} of {runtime.ledger.collections_started}",
-      recovery_text(score.tally.recovery.times, burst_count),
+      recovery_text(recoveries(score, burst_count), burst_count),
     ])
   }
 
   unicode.format_table(rows, [:left, :right, :right, :right, :right, :right, :right])
+}
+
+// Leaves out the bursts that the setting didn't recover from.
+fn recoveries(score: Score, burst_count: Size) -> List<Micros> {
+  var times = List<Micros>()
+  for at in 0..burst_count {
+    if score.recovery(at) is some(time) { times.push(time) }
+  }
+
+  times
 }
 
 // Gives the slowest recovery, or else from how many of the bursts there was one.
@@ -84,17 +94,20 @@ fn winners(scores: [Score], burst_count: Size) -> Text {
     ["Least lost time", lowest(scores, score => score.runtime.lost.total())],
   ]
 
-  if burst_count > 0 { rows.push(["Fastest recovery", fastest_recovery(scores)]) }
+  if burst_count > 0 {
+    rows.push(["Fastest recovery", fastest_recovery(scores, burst_count)])
+  }
+
   unicode.format_table(rows, [])
 }
 
 // Recovering from more bursts comes before recovering quickly.
-fn fastest_recovery(scores: [Score]) -> Text {
-  most = scores.map(score => score.tally.recovery.times.size).max()
+fn fastest_recovery(scores: [Score], burst_count: Size) -> Text {
+  most = scores.map(score => recoveries(score, burst_count).size).max()
     else panic("there are settings to compare")
   if most == 0 { return "none recovered before the trace ended" }
   lowest(scores, score => {
-    times = score.tally.recovery.times
+    times = recoveries(score, burst_count)
     if times.size == most { times.max() } else { none }
   })
 }

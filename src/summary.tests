@@ -3,7 +3,8 @@ import ./comparison { Tally }
 import ./runtime { Collection, Runtime }
 import ./setting { Setting }
 
-// A burst of one step starts every other step, and a collection follows each in the time given.
+// A burst of one step starts every other step. After each, a late collection takes the time given,
+// and then two are on time.
 fn score_with_recoveries(name: Str, times: [Micros]) -> Score {
   all_bursts = List.filled_by(times.size, at => Burst { start: 2 * at, end: 2 * at + 1 })
   var recovery = Recovery.new(), clock: Micros = 0
@@ -23,7 +24,8 @@ fn score_with_recoveries(name: Str, times: [Micros]) -> Score {
     }
 
     clock += time
-    recovery.record(all_bursts, 2 * at + 2, clock, [collection])
+    late = Collection { ..collection, stalled: time }
+    recovery.record(all_bursts, 2 * at + 2, clock, [late, collection, collection])
   }
 
   machine = Machine { scan_speed: 1, ceiling: 9, pause_micros: 0 }
@@ -38,7 +40,7 @@ test "settings are ranked by their slowest recovery, and all that tie are named"
     score_with_recoveries("slowing", [4000, 5000]),
   ]
 
-  expect fastest_recovery(scores) == "steady and slowing"
+  expect fastest_recovery(scores, 2) == "steady and slowing"
 }
 
 expect recovery_text([2000, 9000, 1000], 3) == "9.0 ms"
