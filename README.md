@@ -133,18 +133,23 @@ They hold for every trace, machine and setting. src/demand.stet says what a trac
 - **Time.** Elapsed time is useful work plus pauses, assists and stalls, and none is negative. Each
   collection costs one pause. The program waits for a collection only if its allocation still
   doesn't fit, and then for just the rest of the scan. It assists no more than its setting allows.
+- **Recovery.** Given when a burst ended and the collections that followed it, its recovery is the one
+  that rules 2 to 4 above give. It's 0 if none of them is late. One above 0 ends exactly where a late
+  collection ends, and the next collection is on time. src/lateness.stet has the rule.
 
-Only tested:
 - Reading the files, the options and a setting's knobs, that every row is taken once and in order,
   and matching each kind's name with its lifetimes.
 - When a collection starts, how the goal and the trigger move, when an assist is due, the runway that
   was needed, and whether a collection overran its goal.
-- Bursts, recovery, the longest pause and the winners.
+- Finding the bursts, when each ended and which collections followed it, and that there's no recovery
+  from one that lasts to the trace's end.
+- The slowest recovery, the longest pause and the winners.
 - All that's printed, including the chart and the rows of the two detailed views.
 
 For those, all three views are compared in full with a slow model (src/model.tests), on drawn traces
 of up to 200 steps. That model has the same rules, so it can't show that a real collector keeps them.
-Live data is also compared with what exact, even rates would give.
+Live data is also compared with what exact, even rates would give, and each recovery with the
+collections of its run.
 
 Checked at run time: overflow, indexes, and that rounding never makes a lifetime's share of a row
 negative. A failed check would stop the command, and no proof rules that out. They're tested with the
