@@ -35,3 +35,15 @@ awk -F, -v total="$total" '
   { clock = $3; allocated = $4 }
   END { if (!failed && (NR != 601001 || allocated != total)) fail("the trace was cut short") }
 ' steps.csv
+
+# A burst in every other step. Each step collects a heap that's over its goal, so all the recoveries
+# stay open to the end. That would be very slow if each step or collection went through them.
+awk 'BEGIN {
+  print "duration,bytes,kind"
+  for (burst = 0; burst < 150000; burst++) print "1ms,8MB,scratch\n1ms,0,"
+}' > trace.csv
+printf 'kind,percent,lifetime\nscratch,100,1ms\n' > scratch.csv
+lifetimes=scratch.csv
+
+gcpace --try growth=0 > summary
+grep -q '^growth=0 .* 300000 of 300000  *never$' summary
