@@ -1,23 +1,7 @@
 # Notes
 
 ## Open questions
-SPEC.md is a short brief, so these were decided here. Each changes what a user gets.
-
-- **Do objects age while the program is stalled?** No. Lifetimes count the program's own running
-  time, since a stopped program lets go of nothing. So live data is the same under every setting,
-  which is what makes "no tuning can help" true.
-- **Does the collector take processor time from the program?** No, it has a core of its own. The
-  program loses time only to a short pause at each start, to assists and to stalls.
-- **What is a burst?** It allocates at more than twice the trace's median rate.
-- **Is a millisecond fine enough?** It's taken to be. All that a step allocates is live at once, so
-  live data can be overstated by a millisecond's allocation. At 1 GB/s, objects that live for 10 us
-  count as 1 MB and not 10 kB, and no tuning can help under a ceiling between the two. The
-  alternative is an option for a shorter step.
-- **Is the ceiling hard?** Yes. The program stalls rather than cross it. Live data that is exactly
-  at the ceiling fits.
-- **How long and how detailed can a trace be?** There's no practical limit, and no warning. Every
-  millisecond is stepped, even an idle one, so a year takes hours. 60,000 rows of a kind with 1,000
-  lifetimes take 1 GB. The alternatives are to refuse such input, or to step it more coarsely.
+None.
 
 ## Rules that must always hold
 1. Every byte allocated is live, unreclaimed or freed, exactly, and the bytes allocated are the
@@ -36,8 +20,18 @@ SPEC.md is a short brief, so these were decided here. Each changes what a user g
 9. A recovery above 0 ends exactly where a late collection ends, and the next collection is on time.
 
 ## Other rules
+The owner has decided these:
+- The step is one millisecond.
+- Large input is neither refused nor stepped more coarsely. README.md's figures for time and memory
+  are the warning.
 - A fraction of a byte in a size with a unit (1.1KiB), or of a nanosecond in a time in the files, is
-  dropped before any other rule applies.
+  dropped before any other rule applies. The files take no days.
+- Objects don't age during a stall, so live data is the same under every setting.
+- The collector has a core of its own. The program loses time only to pauses, assists and stalls.
+- The ceiling is hard: the program stalls rather than cross it.
+
+And these were chosen here:
+- Live data that is exactly at the ceiling fits.
 - A lifetime is rounded up to whole milliseconds, and is at least one.
 - A kind's percents have up to four decimal places. A row's bytes are divided among them first, and
   each part is then spread over the row's steps. A byte is allocated in the step that completes it.

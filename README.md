@@ -48,7 +48,8 @@ lost, and 141 if its reader closed the pipe.
 
 Six settings take about a second for each hour of a trace, plus the time to read its rows.
 Memory is about 16 bytes for each row and each lifetime of its kind, and up to about 120 MB for each
-hour of the longest lifetime that ends within the trace.
+hour of the longest lifetime that ends within the trace. Large input is neither refused nor stepped
+more coarsely, so a year's trace takes hours.
 
 ## The two files
 Each row of the trace is a stretch of the program's running time, in whole milliseconds, over which
@@ -76,6 +77,10 @@ It starts at a **trigger**, and the room left between the heap and the goal is i
 falls behind, the program **assists** with the scan. If an allocation would pass the ceiling, the
 program **stalls** until there's room. After each collection, the controller moves the trigger
 toward the place that would have left enough runway.
+
+The model goes in steps of one millisecond, and a shorter lifetime counts as a whole one. So live
+data may be overstated by up to a millisecond's allocation, and this can decide "no tuning can help".
+At 1 GB/s, objects that live for 10 us count as 1 MB and not 10 kB.
 
 | Knob, in percent | Default | What it sets |
 |-|-|-|
