@@ -18,6 +18,11 @@ None.
 8. A setting with no late collection has a recovery of 0 from every burst that ends before the trace
    does.
 9. A recovery above 0 ends exactly where a late collection ends, and the next collection is on time.
+10. A setting that's named as the choice meets every limit of the budget when it's run alone, at the
+    ceiling it was named for.
+11. No setting tried at that ceiling is a better choice, and "No setting tried meets the budget"
+    appears only when that's true.
+12. A budget never changes a setting's figures.
 
 ## Other rules
 The owner has decided these:
@@ -59,3 +64,10 @@ And these were chosen here:
   step's end.
 - If no tuning can help, every view prints the summary that says so.
 - A size, and a trace's total, may be up to 64 PiB. A duration or a lifetime may be up to 292 years.
+- A budget's percent may be over 100, as scanning can be. Its number is read like a kind's percent, so
+  `2.50000` and `25e-1` are both 2.5.
+- A budget's time is refused if it has a fraction of a microsecond, as `--pause` is.
+- A limit that's given twice is refused even with the same value, and even in another `--budget`.
+- A bad budget is refused before the files are read, so also when no tuning could help.
+- A compared setting wins a tie with one of the search's, so the search never shows a copy of it.
+- Only the summary tries higher ceilings, since no other view could show what they find.
