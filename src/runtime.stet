@@ -99,6 +99,8 @@ pub type Runtime {
   pub readonly clock: Micros = 0,
   pub readonly lost: Lost = Lost {},
   pub readonly peak: Size = 0,
+  // of all the collections that have started, each counted whole
+  pub readonly scan_time: Micros = 0,
   finished_late: Size = 0,
 
   // What the ticks have reported so far, as the claims remember it.
@@ -313,6 +315,7 @@ fn Runtime.start_collection(edit self, demand: Size) {
 
   @ledger.start_collection()
   @running = Running { collection, scan_left: scan_time }
+  @scan_time += scan_time
   @lost.paused += @machine.pause_micros
   @clock += @machine.pause_micros
 }

@@ -24,6 +24,17 @@ test "a collection that starts in time costs only its pause" {
   expect (collection.freed, runtime.ledger.unreclaimed, runtime.peak) == (300, 30, 740)
 }
 
+test "a collection's whole scan time counts as soon as it starts" {
+  var runtime = warmed_up("trigger=70")
+  expect runtime.scan_time == 0
+  _ = runtime.step(0, 10)
+  expect runtime.is_collecting() and runtime.scan_time == 4000
+
+  // The second finds the same 400 bytes live, since the latest step's 10 have just died.
+  while runtime.ledger.collections_started < 2 { _ = runtime.step(10, 10) }
+  expect runtime.scan_time == 8000
+}
+
 test "assists finish a late collection within its goal" {
   // The runway lasts two steps, and the scan would take four. After the first, 150 of the 225
   // paced bytes are left, so 2666 us of the scan may be.
