@@ -1,7 +1,9 @@
 // Scores each setting on one trace.
 import ./bursts { Burst, Recovery }
 import ./chart { Chart }
+import ./delay { Delay }
 import ./demand
+import ./population { StepCount }
 import ./runtime { Machine, Runtime }
 import ./setting { Setting }
 import ./simulation { Run }
@@ -15,6 +17,7 @@ pub data Scenario { workload: Workload, machine: Machine, bursts: List<Burst> }
 pub data Tally {
   longest_pause: Micros = 0,  // the most time that one step lost
   recovery: Recovery = Recovery.new(),
+  delay: Delay? = none,
 }
 
 pub data Score { runtime: Runtime, tally: Tally }
@@ -44,7 +47,8 @@ pub type Verdict =
 
 pub data Comparison { peak_live: Size, verdict: Verdict, chart: Chart }
 
-pub fn compare(scenario: Scenario, settings: [Setting]) -> Comparison {
+// Delay takes time and memory to measure, so that's done only if there's a window.
+pub fn compare(scenario: Scenario, settings: [Setting], window: StepCount? = none) -> Comparison {
   // No tuning can help just when the trace's live data exceeds the ceiling.
   claim result.peak_live == scenario.most_live()
   claim (result.verdict is :no_tuning_helps(_)) == (result.peak_live > scenario.machine.ceiling)
@@ -59,7 +63,7 @@ pub fn compare(scenario: Scenario, settings: [Setting]) -> Comparison {
     }
   }
 
-  var tallies = List.filled(settings.size, Tally {})
+  var tallies = List.filled(settings.size, Tally { delay: window.map(Delay.new) })
   var chart = Chart.new(scenario.workload.steps, settings.size)
   played = simulation.simulate(scenario.workload, scenario.machine, settings, now => {
     chart.record(now)
@@ -82,4 +86,5 @@ pub fn compare(scenario: Scenario, settings: [Setting]) -> Comparison {
 fn Tally.record(edit self, run: Run, bursts: [Burst]) {
   @longest_pause = max(@longest_pause, run.tick.lost.total())
   @recovery.record(bursts, run.runtime.steps, run.runtime.clock, run.tick.finished)
+  if edit @delay is some(measured) { measured.record(run.tick.lost.total()) }
 }

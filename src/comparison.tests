@@ -11,16 +11,32 @@ data Aftermath {
   recovery: Micros?,
 }
 
+fn scenario_of(case: Case) -> Scenario {
+  Scenario {
+    workload: workload.read(case.trace_csv(), lifetimes.read(case.lifetimes_csv())),
+    machine: Machine {
+      scan_speed: case.scan_speed,
+      ceiling: case.ceiling,
+      pause_micros: case.pause,
+    },
+    bursts: model.bursts(case).map(((start, end)) => Burst { start, end }),
+  }
+}
+
 fn aftermaths(case: Case, knobs: Knobs) -> List<Aftermath> {
-  trace = workload.read(case.trace_csv(), lifetimes.read(case.lifetimes_csv()))
-  machine = Machine { scan_speed: case.scan_speed, ceiling: case.ceiling, pause_micros: case.pause }
-  found = model.bursts(case).map(((start, end)) => Burst { start, end })
+  scenario = scenario_of(case)
+  found = scenario.bursts
   settings = [setting.parse(knobs.name())]
-  compared = compare(Scenario { workload: trace, machine, bursts: found }, settings)
+  compared = compare(scenario, settings)
   :scored([score]) = compared.verdict else return []
 
   var steps = List<Run>()
-  _ = simulation.simulate(trace, machine, settings, now => steps.push(now.runs[0]))
+  _ = simulation.simulate(
+    scenario.workload,
+    scenario.machine,
+    settings,
+    now => steps.push(now.runs[0]),
+  )
   List.filled_by(found.count(burst => burst.end < steps.size), at => Aftermath {
     burst_end: steps[found[at].end - 1].runtime.clock,
     collections: steps[found[at].end..].flat_map(run => run.tick.finished),
@@ -68,5 +84,18 @@ test "a collector that has recovered isn't late again until it has kept up twice
         expect timings[..at].contains("..")
       }
     }
+  }
+}
+
+test "delay is the longest pause in a window of one step, and all the lost time in a long one" (
+  seed: u32,
+) {
+  scenario = scenario_of(cases.draw(seed))
+  if compare(scenario, setting.presets, 1).verdict is :scored(scores) {
+    expect scores.all(score => score.tally.delay?.worst == score.tally.longest_pause)
+  }
+
+  if compare(scenario, setting.presets, scenario.workload.steps).verdict is :scored(scores) {
+    expect scores.all(score => score.tally.delay?.worst == score.runtime.lost.total())
   }
 }
