@@ -1,0 +1,73 @@
+// What a user can afford, and its written form, such as lost=2%,delay=40ms.
+import cli
+import ./lifetimes { Percent }
+import ./population { StepCount }
+import ./units { ByteSize, Micros }
+
+const size_form = "a size such as 4096, 500kB or 64MiB, up to 64PiB"
+const percent_form = "a percentage from 0 up, with at most four decimal places, such as 2.5%"
+const time_form = "a time from 0 up, in whole microseconds, such as 40ms"
+
+// In the order that reports list them.
+pub table Limit | form: Str {
+  memory        | size_form
+  lost          | percent_form
+  delay         | time_form
+  scanning      | percent_form
+  recovery      | time_form
+}
+
+pub data Budget {
+  memory: Size? = none,
+  lost: Percent? = none,
+  delay: Micros? = none,
+  scanning: Percent? = none,
+  recovery: Micros? = none,
+  window: StepCount = 100,  // the steps that delay is measured over
+}
+
+pub data BadBudget { message: Text }
+
+// Reads limits that are separated by commas, from each of the texts.
+pub fn parse(texts: [Text]) -> Budget {
+  var budget = Budget {}, given = List<Limit>()
+  for text in texts {
+    for part in text.split(',') {
+      (name, some(value)) = part.cut('=')
+        else fail BadBudget { message: "expected LIMIT=VALUE, as in lost=2%,delay=40ms" }
+      limit = Limit.from_name(name)
+        else fail BadBudget { message: "the limits are memory, lost, delay, scanning and recovery" }
+      if given.has(limit) { fail BadBudget { message: "{name} is given twice" } }
+      given.push(limit)
+      budget = budget.with_limit(limit, value)
+        else fail BadBudget { message: "{name} must be {limit.form}" }
+    }
+  }
+
+  budget
+}
+
+fn Budget.with_limit(self, limit: Limit, value: Str) -> Budget? {
+  match limit {
+    :memory => Budget { ..self, memory: (try ByteSize.read(value)).bytes }
+    :lost => Budget { ..self, lost: try parse_percent(value) }
+    :delay => Budget { ..self, delay: try parse_time(value) }
+    :scanning => Budget { ..self, scanning: try parse_percent(value) }
+    :recovery => Budget { ..self, recovery: try parse_time(value) }
+  }
+}
+
+fn parse_percent(text: Str) -> Percent? {
+  percent = try Percent.read(text.trim_suffix("%"))
+  if percent < 0 { none } else { percent }
+}
+
+data TimeOption { time: Duration }
+TimeOption is cli.Cli
+
+// A time is read as an option, so that it's written just as for --pause. time.parse_duration would
+// also take a fraction of a microsecond.
+fn parse_time(text: Str) -> Micros? {
+  option = cli.parse<TimeOption>("gcpace", ["--time={text}"]) catch _ { return none }
+  if option.time < 0s { none } else { option.time.micros() }
+}
