@@ -1,7 +1,8 @@
-// What a user can afford, and its written form, such as lost=2%,delay=40ms.
+// What a user can afford, written as in lost=2%,delay=40ms, and which setting to choose for it.
 import cli
 import ./lifetimes { Percent }
 import ./population { StepCount }
+import ./setting { Setting }
 import ./units { ByteSize, Micros }
 
 const size_form = "a size such as 4096, 500kB or 64MiB, up to 64PiB"
@@ -24,6 +25,56 @@ pub data Budget {
   scanning: Percent? = none,
   recovery: Micros? = none,
   window: StepCount = 100,  // the steps that delay is measured over
+}
+
+// A time, as a part of a longer or shorter one.
+pub data Ratio { time: Micros, whole: Micros } where time >= 0 and whole > 0
+
+// A limit is a whole number of millionths, so rounding up to one doesn't change the answer. It
+// keeps the product of a huge limit and a huge time from overflowing.
+fn Ratio.exceeds(self, limit: Percent) -> Bool {
+  millionths = @time.mul_div(1_000_000, @whole, :ceiling) else panic("a ratio's millionths fit")
+  millionths > limit.units
+}
+
+// The exact figures that a setting is judged by.
+pub data Trial {
+  setting: Setting,
+  memory: Size,
+  lost: Ratio,  // of the elapsed time
+  delay: Micros,
+  scanning: Ratio,    // of the useful work
+  recovery: Micros?,  // the slowest, which is 0 if there are no bursts, or none if any has none
+}
+
+fn Budget.is_missed(self, limit: Limit, trial: Trial) -> Bool {
+  match limit {
+    :memory => @memory is some(most) and trial.memory > most
+    :lost => @lost is some(most) and trial.lost.exceeds(most)
+    :delay => @delay is some(most) and trial.delay > most
+    :scanning => @scanning is some(most) and trial.scanning.exceeds(most)
+    :recovery => @recovery is some(most) and not (trial.recovery is some(time) and time <= most)
+  }
+}
+
+pub fn Budget.misses(self, trial: Trial) -> List<Limit> {
+  Limit.all.filter(limit => @is_missed(limit, trial))
+}
+
+fn Trial.is_cheaper_than(self, other: Trial) -> Bool {
+  @memory < other.memory or (@memory == other.memory and @lost.time < other.lost.time)
+}
+
+// Returns the position of the choice, or none if every trial misses a limit.
+pub fn Budget.choose(self, trials: [Trial]) -> Size? {
+  var choice: Size? = none
+  for at, trial in trials {
+    if not @misses(trial).is_empty() { continue }
+    if choice is some(best) and not trial.is_cheaper_than(trials[best]) { continue }
+    choice = at
+  }
+
+  choice
 }
 
 pub data BadBudget { message: Text }

@@ -37,3 +37,46 @@ test "a value that's negative or malformed is refused, with the form that it sho
 
   expect refusal(["{limit.name}={each(value, "")}"]) == "{limit.name} must be {limit.form}"
 }
+
+const sample = Trial {
+  setting: Setting {},
+  memory: 1000,
+  lost: Ratio { time: 20, whole: 1000 },
+  delay: 7,
+  scanning: Ratio { time: 1500, whole: 1000 },
+  recovery: 30,
+}
+
+test "a figure that's exactly at its limit meets it, and misses are listed in order" {
+  expect parse(["recovery=30us,scanning=150,delay=7us,lost=2,memory=1000"])
+    .misses(sample)
+    .is_empty()
+  expect parse(["recovery=29us,scanning=149.9999,delay=6us,lost=1.9999,memory=999"]).misses(sample)
+    == [:memory, :lost, :delay, :scanning, :recovery]
+  expect parse(["delay=6us"]).misses(sample) == [:delay]
+}
+
+test "a percentage is compared exactly, however large the times and the limit" {
+  whole = i128(100) << 110
+  at_limit = Ratio { time: whole / 50, whole }
+  expect not at_limit.exceeds(2) and Ratio { ..at_limit, time: at_limit.time + 1 }.exceeds(2)
+  expect not at_limit.exceeds(Percent.units(Int.max_value()))
+  expect Ratio { time: 1, whole }.exceeds(0) and not Ratio { time: 0, whole }.exceeds(0)
+}
+
+test "a burst with no recovery misses any limit on recovery, and no other" {
+  unrecovered = Trial { ..sample, recovery: none }
+  expect parse(["recovery=1000h"]).misses(unrecovered) == [:recovery]
+  expect parse(["lost=2"]).misses(unrecovered).is_empty()
+}
+
+fn costing(memory: Size, lost: Micros) -> Trial {
+  Trial { ..sample, memory, lost: Ratio { time: lost, whole: 1000 + lost } }
+}
+
+test "the choice has the least memory, then the least lost time, and then comes first" {
+  budget = parse(["lost=5%"])
+  expect budget.choose([costing(9, 0), costing(8, 50), costing(7, 60)]) == 1
+  expect budget.choose([costing(8, 3), costing(8, 2), costing(8, 2), costing(9, 0)]) == 1
+  expect budget.choose([costing(7, 60)]) is none and budget.choose([]) is none
+}
