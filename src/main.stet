@@ -4,8 +4,10 @@
 import cli
 import io
 import system
+import ./advice { Findings }
+import ./budget { Budget }
 import ./bursts
-import ./comparison { Comparison, Scenario }
+import ./comparison { Scenario }
 import ./demand
 import ./details
 import ./lifetimes
@@ -17,6 +19,10 @@ import ./workload { Workload }
 
 type PositiveSize = ByteSize where it.bytes >= 1, "must be at least one byte"
 type Pause = Duration where it >= 0s, "can't be negative"
+
+type Window = Duration
+  where 1ms <= it <= 60s and it.micros() % 1000 == 0, "must be whole milliseconds from 1ms to 60s"
+
 type View = summary | collections | steps
 
 // Compares settings of a concurrent garbage collector on a trace of allocations.
@@ -24,6 +30,10 @@ type View = summary | collections | steps
 // A SETTING is a preset, changes to knobs in percent, or both, as in lean,gain=100.
 // Presets: default, fixed, eager, lean, roomy and unaided. Without --try, all are compared.
 // Knobs: growth, trigger, gain, margin and assist.
+//
+// LIMITS are any of memory=SIZE, lost=PERCENT, delay=TIME, scanning=PERCENT and recovery=TIME.
+// Of the settings that meet them all, the one with the least peak memory is chosen.
+// If none does, the exit code is 4.
 data Options {
   trace: cli.File,  // CSV with the columns duration, bytes and kind
   lifetimes: cli.File,  // CSV with the columns kind, percent and lifetime
@@ -33,7 +43,10 @@ data Options {
   settings: List<Text>,  // a setting to compare, such as lean or growth=50,gain=100
   burst: ByteSize?,  // a burst allocates more than this in a second (twice the median by default)
   view: View = :summary,  // what to print
-}
+  limits: List<Text>,  // what you can afford, such as lost=2%,delay=40ms
+  // delay is the most time lost in this much work, from 1ms to 60s (100ms by default)
+  window: Window?,
+} where window is none or not limits.is_empty(), "--window needs --budget"
 
 Options is cli.Cli {
   trace as "TRACE",
@@ -43,7 +56,9 @@ Options is cli.Cli {
   pause as "--pause TIME",
   settings as "--try SETTING",
   burst as "--burst SIZE",
-  view as "--view"
+  view as "--view",
+  limits as "--budget LIMITS",
+  window as "--window TIME"
 }
 
 // The ways that a run can fail. Each one holds the message for the user.
@@ -56,6 +71,16 @@ fn read_settings(texts: [Text]) -> List<Setting> {
   texts.map(text => {
     setting.parse(text) catch e { fail Failure.bad_input("--try {text}: {e.message}") }
   })
+}
+
+fn read_budget(options: Options) -> Budget? {
+  if options.limits.is_empty() { return none }
+  var given = budget.parse(options.limits) catch e {
+    fail Failure.bad_input("--budget: {e.message}")
+  }
+
+  if options.window is some(length) { given.window = length.ms() }
+  given
 }
 
 fn read_text(file: cli.File) -> Text {
@@ -98,16 +123,12 @@ fn with_output(fill: fn(fn([u8]) fails io.Error) fails io.Error) {
   }
 }
 
-fn print_view(
-  view: View,
-  scenario: Scenario,
-  compared: Comparison,
-  print: fn([u8]) fails io.Error,
-) {
+fn print_view(view: View, scenario: Scenario, findings: Findings, print: fn([u8]) fails io.Error) {
   // If no tuning can help, there are no runs to look into, and the summary says why.
-  :scored(scores) = compared.verdict else return print(summary.report(scenario, compared))
+  :scored(scores) =
+    findings.comparison.verdict else return print(summary.report(scenario, findings))
   match view {
-    :summary => print(summary.report(scenario, compared))
+    :summary => print(summary.report(scenario, findings))
     :collections => for at, score in scores {
       if at > 0 { print("\n") }
       print(details.collections(scenario, score))
@@ -119,37 +140,44 @@ fn print_view(
 // Returns the exit code.
 fn run(options: Options) -> u8 {
   // It's 1 just when the live data of the trace that was read exceeds the ceiling that was given.
+  // Otherwise it's 4 if there's a budget and no choice, and else 0.
   claim if succeeds {
     any read_workload(_) returned workload {
       result
         == if demand.most_live(workload.phases, workload.steps) > options.ceiling.bytes {
           1
-        } else {
-          0
-        }
+        } else if not options.limits.is_empty()
+            and any advice.study(_, _, _) returned findings { findings.advice?.choice is none } {
+              4
+            } else {
+              0
+            }
     }
   }
 
-  // What's compared is the trace, the machine and the settings that were given.
-  claim before comparison.compare(scenario, settings) {
+  // What's compared is the trace, the machine, the settings and the budget that were given.
+  claim before advice.study(scenario, settings, wanted) {
     read_workload(_) returned scenario.workload
       and read_settings(options.settings) returned settings
+      and read_budget(_) returned wanted
       and scenario.machine.scan_speed == options.scan.bytes
       and scenario.machine.ceiling == options.ceiling.bytes
       and scenario.machine.pause_micros == options.pause.micros()
   }
 
-  // The view that was asked for is given that comparison.
-  claim before print_view(view, scenario, compared, _) {
-    view == options.view and comparison.compare(scenario, _) returned compared
+  // The view that was asked for is given those findings.
+  claim before print_view(view, scenario, findings, _) {
+    view == options.view and advice.study(scenario, _, _) returned findings
   }
 
   settings = read_settings(options.settings)
+  wanted = read_budget(options)
   scenario = read_scenario(options)
-  compared = comparison.compare(scenario, settings)
-  with_output(print => print_view(options.view, scenario, compared, print))
+  findings = advice.study(scenario, settings, wanted)
+  with_output(print => print_view(options.view, scenario, findings, print))
 
-  if compared.verdict is :scored(_) { 0 } else { 1 }
+  if findings.comparison.verdict is :no_tuning_helps(_) { return 1 }
+  if findings.advice is some(advised) and advised.choice is none { 4 } else { 0 }
 }
 
 // Returns the exit code.

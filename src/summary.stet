@@ -1,16 +1,19 @@
 // The report that compares the settings.
 import unicode
+import ./advice { Advice, Findings }
 import ./bursts { Burst }
-import ./comparison { Comparison, Scenario, Score }
+import ./comparison { Scenario, Score }
 import ./runtime { Machine }
 import ./units { Micros, position_text, size_text, tenths, time_text }
 
-pub fn report(scenario: Scenario, comparison: Comparison) -> Text {
+pub fn report(scenario: Scenario, findings: Findings) -> Text {
+  comparison = findings.comparison
   var sections: List<Text> = [inputs(scenario, comparison.peak_live)]
   match comparison.verdict {
     :scored(scores) => {
       sections.push(score_table(scores, scenario.bursts.size))
       if scores.size > 1 { sections.push(winners(scores, scenario.bursts.size)) }
+      if findings.advice is some(advice) { sections += [budget_table(advice), choice_text(advice)] }
       sections.push(comparison.chart.draw(scenario.machine, scores.map(score => score.name())))
     }
     :no_tuning_helps(step) => {
@@ -118,4 +121,26 @@ fn lowest(scores: [Score], measure: fn(Score) -> i128?) -> Text {
   best = scores.filter(score => measure(score) == least)
   if best.size == scores.size { return "all alike" }
   best.map(score => score.name()).join(" and ")
+}
+
+fn budget_table(advice: Advice) -> Text {
+  var rows: List<List<Text>> = [
+    ["Setting", "Delay in {advice.budget.window} ms", "Scanning", "Misses"],
+  ]
+  for trial in advice.trials {
+    misses = advice.budget.misses(trial)
+    rows.push([
+      trial.setting.name,
+      time_text(trial.delay),
+      "{tenths(trial.scanning.time * 100, trial.scanning.whole)}%",
+      if misses.is_empty() { "-" } else { misses.map(limit => limit.name).join(", ") },
+    ])
+  }
+
+  unicode.format_table(rows, [:left, :right, :right, :left])
+}
+
+fn choice_text(advice: Advice) -> Text {
+  if advice.choice is some(setting) { return "Choose {setting.name}\n" }
+  "No setting tried meets the budget.\n"
 }
