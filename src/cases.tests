@@ -5,6 +5,16 @@ pub data Share { percent: Int, lifetime: Int? }  // in steps, or none for foreve
 pub data Row { steps: Int, bytes: Int, kind: Int }
 pub data Knobs { growth: Int, trigger: Int, gain: Int, margin: Int, assist: Int }
 
+// Times are in microseconds, percents in millionths and the window in steps.
+pub data Limits {
+  window: Int,
+  memory: Int? = none,
+  lost: Int? = none,
+  delay: Int? = none,
+  scanning: Int? = none,
+  recovery: Int? = none,
+}
+
 pub data Case {
   kinds: List<List<Share>>,
   rows: List<Row>,
@@ -13,6 +23,7 @@ pub data Case {
   pause: Int,
   burst: Int?,
   settings: List<Knobs>,
+  limits: Limits? = none,
 }
 
 fn one_of(edit rng: random.Rng, choices: [Int]) -> Int { choices[rng.below(choices.size)] }
@@ -88,5 +99,21 @@ pub fn Case.arguments(self) -> Text {
   var text = "trace lifetimes --scan {@scan_speed} --ceiling {@ceiling} --pause {@pause}us"
   if @burst is some(rate) { text += " --burst {rate}" }
   for knobs in @settings { text += " --try {knobs.name()}" }
+  if @limits is some(limits) { text += limits.arguments() }
+  text
+}
+
+fn percent_text(millionths: Int) -> Text {
+  "{millionths / 10_000}.{(millionths % 10_000).zero_pad(4)}"
+}
+
+fn Limits.arguments(self) -> Text {
+  var text = ""
+  if @window != 100 { text += " --window {@window}ms" }
+  if @memory is some(bytes) { text += " --budget memory={bytes}" }
+  if @lost is some(part) { text += " --budget lost={percent_text(part)}%" }
+  if @delay is some(time) { text += " --budget delay={time}us" }
+  if @scanning is some(part) { text += " --budget scanning={percent_text(part)}" }
+  if @recovery is some(time) { text += " --budget recovery={time}us" }
   text
 }

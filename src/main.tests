@@ -4,6 +4,7 @@ import ./cases { Case }
 import ./model_views
 import ./fixtures
 import ./model
+import ./model_budget
 
 // The collector scans 100 bytes a step, so the cache takes four steps. The first collection starts
 // on the third step, two steps before the heap is full.
@@ -640,6 +641,28 @@ test "the verdict, scores, winners and chart match the slow model" (seed: u32) w
     expect_view(case, :summary, CommandResult { stdout })
   } else {
     expect_view(case, View.all[seed % 3], CommandResult { exit_code: 1, stdout })
+  }
+}
+
+test "each setting's misses, and the choice, match the slow model" (seed: u32) with scenarios {
+  case = model_budget.draw(seed)
+  wanted = CommandResult {
+    exit_code: model_views.exit_code(case),
+    stdout: model_views.summary(case),
+  }
+
+  expect_view(case, :summary, wanted)
+}
+
+test "a budget changes no step or collection" (seed: u32) with scenarios {
+  case = model_budget.draw(seed)
+  if model.fits(case) {
+    exit_code = model_views.exit_code(case)
+    expect_view(case, :steps, CommandResult { exit_code, stdout: model_views.steps(case) })
+    expect_view(case, :collections, CommandResult {
+      exit_code,
+      stdout: model_views.collections(case),
+    })
   }
 }
 

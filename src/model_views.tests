@@ -1,8 +1,9 @@
 // What each view should print, worked out from the slow model. Only the writing of a size or a time
 // is shared with the program, and that has its own tests.
 import unicode
-import ./cases { Case, Knobs }
+import ./cases { Case, Knobs, Limits }
 import ./model { Cycle, Outcome, Step }
+import ./model_budget
 import ./units { position_text, size_text, tenths, time_text }
 
 pub fn steps(case: Case) -> Text {
@@ -100,7 +101,39 @@ pub fn summary(case: Case) -> Text {
   runs = case.settings.map(knobs => run_of(case, knobs))
   burst_count = model.bursts(case).size
   ranking: Text = if runs.size > 1 { "{winners(runs, burst_count)}\n" } else { "" }
-  "{inputs(case)}\n{scores(runs, burst_count)}\n{ranking}{chart(case, runs)}"
+  advice: Text = if case.limits is some(limits) {
+    "{misses(case, limits)}\n{choice(case, limits)}\n"
+  } else {
+    ""
+  }
+
+  "{inputs(case)}\n{scores(runs, burst_count)}\n{ranking}{advice}{chart(case, runs)}"
+}
+
+pub fn exit_code(case: Case) -> u8 {
+  if not model.fits(case) { return 1 }
+  if case.limits is some(limits) and model_budget.choice(case, limits) is none { 4 } else { 0 }
+}
+
+fn misses(case: Case, limits: Limits) -> Text {
+  var rows: List<List<Text>> = [["Setting", "Delay in {limits.window} ms", "Scanning", "Misses"]]
+  for knobs in case.settings {
+    run = model_budget.figures(case, knobs, limits.window)
+    names = run.misses(limits).join(", ")
+    rows.push([
+      knobs.name(),
+      time_text(run.delay),
+      "{tenths(run.scanning * 100, run.work)}%",
+      if names == "" { "-" } else { names },
+    ])
+  }
+
+  unicode.format_table(rows, [:left, :right, :right, :left])
+}
+
+fn choice(case: Case, limits: Limits) -> Text {
+  at = model_budget.choice(case, limits) else return "No setting tried meets the budget.\n"
+  "Choose {case.settings[at].name()}\n"
 }
 
 fn most(numbers: [Int]) -> Int { numbers.max() else 0 }

@@ -1,0 +1,107 @@
+// A slow model of a budget and its choice, as README.md gives them. It shares no code with the
+// program.
+import random
+import ./cases { Case, Knobs, Limits }
+import ./model
+
+pub data Figures {
+  peak: Int,
+  lost: Int,
+  work: Int,
+  delay: Int,
+  scanning: Int,
+  recoveries: List<Int?>,
+}
+
+pub fn figures(case: Case, knobs: Knobs, window: Int) -> Figures {
+  outcome = model.play(case, knobs)
+  losses = outcome.steps.map(step => step.lost())
+  length = min(window, losses.size)
+  windows = List.filled_by(losses.size - length + 1, start => losses[start..start + length].sum())
+  Figures {
+    peak: outcome.steps.map(step => step.heap).max() else panic("a trace has a step"),
+    lost: losses.sum(),
+    work: losses.size * 1000,
+    delay: windows.max() else panic("a trace has a window"),
+    scanning: outcome.cycles.sum(cycle => cycle.scan_time),
+    recoveries: model.bursts(case).map(((_, end)) => outcome.recovery(end)),
+  }
+}
+
+pub fn Figures.misses(self, limits: Limits) -> List<Text> {
+  var names = List<Text>()
+  if limits.memory is some(most) and @peak > most { names.push("memory") }
+  if limits.lost is some(most) and @lost * 1_000_000 > most * (@work + @lost) { names.push("lost") }
+  if limits.delay is some(most) and @delay > most { names.push("delay") }
+  if limits.scanning is some(most) and @scanning * 1_000_000 > most * @work {
+    names.push("scanning")
+  }
+
+  if limits.recovery is some(most) and @recoveries.any(time => (time else most + 1) > most) {
+    names.push("recovery")
+  }
+
+  names
+}
+
+// Returns the position of the choice among the case's settings.
+pub fn choice(case: Case, limits: Limits) -> Int? {
+  var ranks = List<(Int, Int, Int)>()
+  for at, knobs in case.settings {
+    run = figures(case, knobs, limits.window)
+    if run.misses(limits).is_empty() { ranks.push((run.peak, run.lost, at)) }
+  }
+
+  ranks.sorted().first().map(rank => rank.2)
+}
+
+fn near(edit rng: random.Rng, figure: Int) -> Int {
+  max(figure + [-1, 0, 0, 0, 1][rng.below(5)], 0)
+}
+
+// Draws limits that are at a setting's own figures or just beside them, where a slip would show.
+pub fn draw_limits(case: Case, knobs: Knobs, seed: u32) -> Limits {
+  var rng = random.new(seed)
+  window = [1, 2, 7, 100, 60_000][rng.below(5)]
+  if not model.fits(case) { return Limits { window, lost: 500_000 } }
+
+  run = figures(case, knobs, window)
+  var limits = Limits { window }
+  while limits == Limits { window } {
+    if rng.chance(0.4) { limits.memory = near(edit rng, run.peak) }
+    if rng.chance(0.4) {
+      limits.lost = near(edit rng, (run.lost * 1_000_000).ceil_div(run.work + run.lost))
+    }
+
+    if rng.chance(0.4) { limits.delay = near(edit rng, run.delay) }
+    if rng.chance(0.4) {
+      limits.scanning = near(edit rng, (run.scanning * 1_000_000).ceil_div(run.work))
+    }
+
+    if rng.chance(0.4) {
+      limits.recovery = near(edit rng, run.recoveries.filter_map(time => time).max() else 0)
+    }
+  }
+
+  limits
+}
+
+// Draws a case with a budget.
+pub fn draw(seed: u32) -> Case {
+  case = cases.draw(seed)
+  Case { ..case, limits: draw_limits(case, case.settings[seed % case.settings.size], seed) }
+}
+
+test "the drawn budgets miss each limit, and end with each kind of choice" {
+  var missed = Set<Text>(), choices = List<Int?>()
+  for case in List.filled_by(60, seed => draw(u32(seed))).filter(model.fits) {
+    limits = case.limits else panic("it has a budget")
+    choices.push(choice(case, limits))
+    for knobs in case.settings {
+      missed.extend(figures(case, knobs, limits.window).misses(limits))
+    }
+  }
+
+  expect missed.size == 5
+  expect choices.has(none) and choices.has(0) and choices.has(1)
+}
