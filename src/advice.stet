@@ -1,6 +1,7 @@
 // Compares the settings, and says which of them to choose for a budget.
 import ./budget { Budget, Ratio, Trial }
 import ./comparison { Comparison, Scenario, Score }
+import ./population { StepCount }
 import ./setting { Setting }
 import ./units { Micros, step_micros }
 
@@ -13,14 +14,48 @@ pub data Advice {
 // There's advice if there's a budget, unless no tuning can help.
 pub data Findings { comparison: Comparison, advice: Advice? = none }
 
-pub fn study(scenario: Scenario, settings: [Setting], wanted: Budget?) -> Findings {
+// How far to look beyond the settings that were given.
+pub type Search = off | grid
+
+pub fn study(scenario: Scenario, settings: [Setting], wanted: Budget?, search: Search) -> Findings {
   compared = comparison.compare(scenario, settings, wanted?.window)
   budget = wanted else return Findings { comparison: compared }
   :scored(scores) = compared.verdict else return Findings { comparison: compared }
 
   trials = scores.map(score => trial_of(score, scenario.bursts.size))
-  choice = budget.choose(trials).map(at => trials[at].setting)
-  Findings { comparison: compared, advice: Advice { budget, trials, choice } }
+  tried = if search is :off {
+    trials
+  } else {
+    trials + try_each(scenario, setting.grid, budget.window)
+  }
+
+  at = budget.choose(tried)
+    else return Findings { comparison: compared, advice: Advice { budget, trials, choice: none } }
+  choice = tried[at].setting
+  if at < settings.size {
+    return Findings { comparison: compared, advice: Advice { budget, trials, choice } }
+  }
+
+  // The search's choice joins the compared settings.
+  Findings {
+    comparison: comparison.compare(scenario, settings + [choice], budget.window),
+    advice: Advice { budget, trials: trials + [tried[at]], choice },
+  }
+}
+
+// Each setting that's being played keeps a window of steps, and a time for every burst. So they're
+// played a few at a time, though each batch has to age the objects again.
+const batch_size = 20
+
+fn try_each(scenario: Scenario, settings: [Setting], window: StepCount) -> List<Trial> {
+  var trials = List<Trial>()
+  for batch in settings.chunks(batch_size) {
+    :scored(scores) =
+      comparison.compare(scenario, batch, window).verdict else panic("the live data fits")
+    trials += scores.map(score => trial_of(score, scenario.bursts.size))
+  }
+
+  trials
 }
 
 fn trial_of(score: Score, burst_count: Size) -> Trial {

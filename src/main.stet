@@ -4,7 +4,7 @@
 import cli
 import io
 import system
-import ./advice { Findings }
+import ./advice { Findings, Search }
 import ./budget { Budget }
 import ./bursts
 import ./comparison { Scenario }
@@ -45,8 +45,11 @@ data Options {
   view: View = :summary,  // what to print
   limits: List<Text>,  // what you can afford, such as lost=2%,delay=40ms
   // delay is the most time lost in this much work, from 1ms to 60s (100ms by default)
+  search: Bool,  // also try 120 combinations of growth, margin and assist against the budget
   window: Window?,
-} where window is none or not limits.is_empty(), "--window needs --budget"
+}
+  where window is none or not limits.is_empty(), "--window needs --budget",
+    not search or not limits.is_empty(), "--search needs --budget"
 
 Options is cli.Cli {
   trace as "TRACE",
@@ -81,6 +84,10 @@ fn read_budget(options: Options) -> Budget? {
 
   if options.window is some(length) { given.window = length.ms() }
   given
+}
+
+fn search_of(options: Options) -> Search {
+  if options.search { :grid } else { :off }
 }
 
 fn read_text(file: cli.File) -> Text {
@@ -147,7 +154,7 @@ fn run(options: Options) -> u8 {
         == if demand.most_live(workload.phases, workload.steps) > options.ceiling.bytes {
           1
         } else if not options.limits.is_empty()
-            and any advice.study(_, _, _) returned findings { findings.advice?.choice is none } {
+            and any advice.study(_, _, _, _) returned findings { findings.advice?.choice is none } {
               4
             } else {
               0
@@ -156,10 +163,11 @@ fn run(options: Options) -> u8 {
   }
 
   // What's compared is the trace, the machine, the settings and the budget that were given.
-  claim before advice.study(scenario, settings, wanted) {
+  claim before advice.study(scenario, settings, wanted, search) {
     read_workload(_) returned scenario.workload
       and read_settings(options.settings) returned settings
       and read_budget(_) returned wanted
+      and (search is not :off) == options.search
       and scenario.machine.scan_speed == options.scan.bytes
       and scenario.machine.ceiling == options.ceiling.bytes
       and scenario.machine.pause_micros == options.pause.micros()
@@ -167,13 +175,13 @@ fn run(options: Options) -> u8 {
 
   // The view that was asked for is given those findings.
   claim before print_view(view, scenario, findings, _) {
-    view == options.view and advice.study(scenario, _, _) returned findings
+    view == options.view and advice.study(scenario, _, _, _) returned findings
   }
 
   settings = read_settings(options.settings)
   wanted = read_budget(options)
   scenario = read_scenario(options)
-  findings = advice.study(scenario, settings, wanted)
+  findings = advice.study(scenario, settings, wanted, search_of(options))
   with_output(print => print_view(options.view, scenario, findings, print))
 
   if findings.comparison.verdict is :no_tuning_helps(_) { return 1 }

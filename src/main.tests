@@ -421,6 +421,153 @@ test "a figure at its limit meets it, and the first of two that tie is chosen" w
   )
 }
 
+test "the search's choice joins the compared settings" with scenarios {
+  expected = """
+    Trace    16.000 s of work, 2.5 GiB allocated, at most 181.6 MiB live
+    Machine  600.0 MiB ceiling, scans 400.0 MiB/s, pauses 100 us for each collection
+    Bursts   5.000 s to 5.600 s, 10.600 s to 11.000 s
+
+    Setting                         Peak memory          Lost time  Stalled  Longest pause        Late  Recovery
+    default                           390.9 MiB   1200.9 ms (7.0%)        0         1.1 ms    19 of 49  184.0 ms
+    fixed                             401.1 MiB  2039.5 ms (11.3%)        0         1.1 ms    36 of 37     never
+    eager                             405.5 MiB   1011.0 ms (5.9%)        0         1.1 ms   12 of 103  123.7 ms
+    lean                              408.4 MiB  5763.1 ms (26.5%)        0         1.1 ms  168 of 171     never
+    roomy                             482.4 MiB    497.5 ms (3.0%)        0         1.0 ms     8 of 19         0
+    unaided                           599.2 MiB    100.3 ms (0.6%)  96.1 ms        96.1 ms    13 of 42  345.0 ms
+    growth=400,margin=20,assist=25    527.7 MiB    231.6 ms (1.4%)        0         333 us     6 of 14  227.3 ms
+
+    Least memory      default
+    Least lost time   unaided
+    Fastest recovery  roomy
+
+    Setting                         Delay in 100 ms  Scanning  Misses
+    default                                100.1 ms     57.2%  lost, delay
+    fixed                                  100.1 ms     43.2%  lost, delay
+    eager                                  100.1 ms    108.2%  lost, delay
+    lean                                   100.1 ms    171.2%  lost, delay
+    roomy                                   86.6 ms     24.3%  lost, delay
+    unaided                                 96.2 ms     43.9%  delay
+    growth=400,margin=20,assist=25          33.3 ms     17.6%  -
+
+    Choose growth=400,margin=20,assist=25
+
+                                    0                                                       16.000 s
+    allocation                      ▁▁▁▁▁▁▁▁▁▁▁▁▁▁▁▁▁▁▁▁▅▅▅▁▁▁▁▁▁▁▁▁▁▁▁▁▁▁▁▁▁▁██▁▁▁▁▁▁▁▁▁▁▁▁▁▁▁▁▁▁▁▁
+    live data                       ▁▁▁▁▁▁▁▁▁▁▁▁▁▁▁▁▁▁▁▁▂▃▃▂▁▁▁▁▁▁▁▁▁▁▁▁▁▁▁▁▁▁▂▂▂▂▁▁▁▁▁▁▁▁▁▁▁▁▁▁▁▁▁▁
+    default                         ▁▁▁▁▂▂▂▂▂▂▂▂▂▂▂▂▂▂▂▂▄▅▆▄▄▃▂▂▂▂▂▂▂▂▂▂▂▂▂▂▂▂▄▆▄▃▃▂▂▂▂▂▂▂▂▂▂▂▂▂▂▂▂▂
+                                    ++++ + + . .........+++......... .........+++............ ......
+    fixed                           ▁▁▁▁▂▂▂▂▂▂▂▂▂▂▂▂▂▂▂▂▄▅▆▄▄▅▅▅▅▂▂▂▂▂▂▂▂▂▂▂▂▂▄▅▅▄▄▂▃▂▂▂▂▂▂▂▂▂▂▂▂▂▂▂
+                                    ++ + + + ++ + + ++ ++++    ..++ + + ++ + ++++++ + ++ + + .+ + +
+    eager                           ▁▁▁▁▂▂▂▂▂▂▂▂▂▂▂▂▂▂▂▂▄▅▆▅▅▂▂▂▂▂▂▂▂▂▂▂▂▂▂▂▂▂▄▅▅▄▃▂▂▂▂▂▂▂▂▂▂▂▂▂▂▂▂▂
+                                    ....................+++...................+++...................
+    lean                            ▁▁▁▁▂▂▂▂▂▂▂▂▂▂▂▂▂▂▂▂▄▅▆▄▃▂▂▂▂▂▂▂▂▂▂▂▂▂▂▂▂▂▄▆▅▃▂▂▂▂▂▂▂▂▂▂▂▂▂▂▂▂▂▂
+                                    ++++++++++++++++++++++++++++++++++++++++++++++++++++++++++++++++
+    roomy                           ▁▁▁▁▂▂▂▂▂▂▃▃▃▄▄▂▂▃▃▃▅▆▇▇▇▄▅▅▅▆▆▂▃▃▃▃▂▂▃▃▃▄▅▆▅▅▃▄▄▄▅▅▅▂▂▃▃▃▃▂▃▃▃▄
+                                    . +   ++     ..     +++..    ..   ..     .++..     ..    ..    .
+    unaided                         ▁▁▁▁▂▂▂▂▂▂▂▂▂▂▂▂▂▂▂▂▄▇▇█▅▂▂▂▂▂▂▂▂▂▂▂▂▂▂▂▂▂▅█▆▆▄▃▂▂▂▂▂▂▂▂▂▂▂▂▂▂▂▂
+                                    .... . . . .................. ........ ....!............ .......
+    growth=400,margin=20,assist=25  ▁▁▁▁▂▂▂▃▃▃▄▄▄▂▂▃▃▃▄▄▆▇█▇▅▅▅▆▆▆▂▂▃▃▃▄▄▄▂▃▃▃▆█▇▄▄▅▅▅▂▂▃▃▃▄▄▂▂▃▃▃▄▄
+                                    .  ++      ..       +++.    ..      ..    +++   ..      .
+
+    A full bar is 600.0 MiB, or an allocation rate of 1.5 GiB/s.
+    Under each heap:  . collecting   + the program assists   ! the program is stalled
+
+    """
+  expect_report(
+    server_trace,
+    server_lifetimes,
+    "--scan 400MiB --ceiling 600MiB --budget lost=2%,delay=40ms --search",
+    expected,
+  )
+}
+
+const short_trace =
+  "40ms,4MiB,cache\n100ms,10MiB,request\n20ms,20MiB,request\n300ms,30MiB,request\n"
+
+const short_lifetimes = "cache,100,forever\nrequest,100,2ms\n"
+
+test "the search's choice has its collections listed" with scenarios {
+  expected = """
+    default: growth=100,trigger=70,gain=50,margin=20,assist=50
+
+      Start     Live     Heap      Goal     Runway     Needed  Assisted  Stalled      Freed  Timing
+    0.028 s  2.8 MiB  2.8 MiB   4.0 MiB    1.2 MiB  614.4 KiB         0        0        0 B  on time
+    0.048 s  4.1 MiB  4.8 MiB   5.6 MiB  819.2 KiB  921.6 KiB    600 us        0  716.8 KiB  late
+    0.077 s  4.1 MiB  7.0 MiB   8.2 MiB    1.2 MiB  921.6 KiB         0        0    2.9 MiB  on time
+    0.107 s  4.1 MiB  7.1 MiB   8.2 MiB    1.1 MiB  921.6 KiB         0        0    3.0 MiB  on time
+    0.137 s  4.1 MiB  7.1 MiB   8.2 MiB    1.1 MiB    4.1 MiB    1.6 ms        0    3.0 MiB  late
+    0.142 s  5.0 MiB  6.4 MiB   8.2 MiB    1.8 MiB   10.0 MiB    3.0 ms        0    1.4 MiB  late
+    0.146 s  5.0 MiB  9.0 MiB  10.0 MiB    1.0 MiB   10.0 MiB    3.0 ms        0    4.0 MiB  late
+    0.150 s  5.0 MiB  9.0 MiB  10.0 MiB    1.0 MiB   10.0 MiB    3.0 ms        0    4.0 MiB  late
+    0.154 s  5.0 MiB  9.0 MiB  10.0 MiB    1.0 MiB   10.0 MiB    3.0 ms        0    4.0 MiB  late
+    0.158 s  5.0 MiB  9.0 MiB  10.0 MiB    1.0 MiB    5.5 MiB    3.0 ms        0    4.0 MiB  late
+    0.162 s  4.1 MiB  7.2 MiB  10.0 MiB    2.8 MiB  921.6 KiB         0        0    3.1 MiB  on time
+    0.177 s  4.1 MiB  5.6 MiB   8.2 MiB    2.6 MiB  921.6 KiB         0        0    1.5 MiB  on time
+    0.199 s  4.1 MiB  6.3 MiB   8.2 MiB    1.9 MiB  921.6 KiB         0        0    2.2 MiB  on time
+    0.225 s  4.1 MiB  6.7 MiB   8.2 MiB    1.5 MiB  921.6 KiB         0        0    2.6 MiB  on time
+    0.253 s  4.1 MiB  6.9 MiB   8.2 MiB    1.3 MiB  921.6 KiB         0        0    2.8 MiB  on time
+    0.282 s  4.1 MiB  7.0 MiB   8.2 MiB    1.2 MiB  921.6 KiB         0        0    2.9 MiB  on time
+    0.311 s  4.1 MiB  7.0 MiB   8.2 MiB    1.2 MiB  921.6 KiB         0        0    2.9 MiB  on time
+    0.340 s  4.1 MiB  7.0 MiB   8.2 MiB    1.2 MiB  921.6 KiB         0        0    2.9 MiB  on time
+    0.370 s  4.1 MiB  7.1 MiB   8.2 MiB    1.1 MiB  921.6 KiB         0        0    3.0 MiB  on time
+    0.400 s  4.1 MiB  7.1 MiB   8.2 MiB    1.1 MiB  921.6 KiB         0        0    3.0 MiB  on time
+    0.430 s  4.1 MiB  7.1 MiB   8.2 MiB    1.1 MiB  921.6 KiB         0        0    3.0 MiB  on time
+
+    Time   19.3 ms lost: 2.1 ms paused, 17.2 ms assisting, 0 stalled
+    Bytes  67,108,864 allocated = 4,404,020 live + 3,040,870 unreclaimed + 59,663,974 freed
+    Burst  0.140 s to 0.160 s: recovered 3.0 ms later
+
+    growth=400,margin=300,assist=90: growth=400,trigger=70,gain=50,margin=300,assist=90
+
+      Start     Live      Heap      Goal    Runway     Needed  Assisted  Stalled     Freed  Timing
+    0.028 s  2.8 MiB   2.8 MiB   4.0 MiB   1.2 MiB  614.4 KiB         0        0       0 B  on time
+    0.111 s  4.1 MiB  11.1 MiB  14.0 MiB   2.9 MiB  921.6 KiB         0        0   7.0 MiB  on time
+    0.149 s  5.0 MiB  16.0 MiB  20.5 MiB   4.5 MiB   10.0 MiB    3.0 ms        0  11.0 MiB  late
+    0.156 s  5.0 MiB  12.0 MiB  24.0 MiB  12.0 MiB    4.6 MiB         0        0   7.0 MiB  on time
+    0.166 s  4.1 MiB   9.6 MiB  24.0 MiB  14.4 MiB  921.6 KiB         0        0   5.5 MiB  on time
+    0.246 s  4.1 MiB  12.1 MiB  20.5 MiB   8.4 MiB  921.6 KiB         0        0   8.0 MiB  on time
+    0.350 s  4.1 MiB  14.5 MiB  20.5 MiB   6.0 MiB  921.6 KiB         0        0  10.4 MiB  on time
+
+    Time   3.7 ms lost: 700 us paused, 3.0 ms assisting, 0 stalled
+    Bytes  67,108,864 allocated = 4,404,020 live + 11,429,478 unreclaimed + 51,275,366 freed
+    Burst  0.140 s to 0.160 s: recovered at once
+
+    """
+  expect_report(
+    short_trace,
+    short_lifetimes,
+    "--scan 500MiB --ceiling 24MiB --try default "
+      + "--budget lost=1.5%,recovery=0 --search --view collections",
+    expected,
+  )
+}
+
+test "if no tuning can help, a budget and a search change nothing" with scenarios {
+  expected = """
+    Trace    0.460 s of work, 64.0 MiB allocated, at most 6.0 MiB live
+    Machine  5.0 MiB ceiling, scans 500.0 MiB/s, pauses 100 us for each collection
+    Bursts   0.140 s to 0.160 s
+
+    No tuning can help: live data alone exceeds the ceiling at 0.140 s.
+    It peaks at 6,291,456 bytes, and the ceiling is 5,242,880.
+    Raise the ceiling, or have the program keep less.
+
+                0                                                        0.460 s
+    allocation  ▁▁▁▁▁▁▁▁▁▁▁▁▁▁▁▁▁▁▁████▁▁▁▁▁▁▁▁▁▁▁▁▁▁▁▁▁▁▁▁▁▁▁▁▁▁▁▁▁▁▁▁▁▁▁▁▁▁▁▁▁
+    live data   ▂▂▃▄▅▆▆▆▆▆▆▆▆▆▆▆▆▆▆████▆▆▆▆▆▆▆▆▆▆▆▆▆▆▆▆▆▆▆▆▆▆▆▆▆▆▆▆▆▆▆▆▆▆▆▆▆▆▆▆▆
+
+    A full bar is 6.0 MiB, or an allocation rate of 1000.0 MiB/s.
+
+    """
+  expect_report(
+    short_trace,
+    short_lifetimes,
+    "--scan 500MiB --ceiling 5MiB --budget lost=50% --search",
+    expected,
+    exit_code: 1,
+  )
+}
+
 test "with no choice every view exits with 4, and only the summary says more" with scenarios {
   with_tool(() => {
     command = "{small} --view {each("collections", "steps")}"
@@ -434,7 +581,8 @@ test "with no choice every view exits with 4, and only the summary says more" wi
   })
 }
 
-test "a bad budget or window is refused" with scenarios {
+test "a bad budget or window is refused, and so is a window or a search with no budget"
+    with scenarios {
   bad_window = refusal("--window: must be whole milliseconds from 1ms to 60s (see --help)")
   with_tool(() => {
     expect run_command("{small} --budget=")
@@ -442,6 +590,7 @@ test "a bad budget or window is refused" with scenarios {
     expect run_command("{small} --budget lost=1 --budget lost=1")
       == refusal("--budget: lost is given twice")
     expect run_command("{small} --window 100ms") == refusal("--window needs --budget (see --help)")
+    expect run_command("{small} --search") == refusal("--search needs --budget (see --help)")
     for window in ["0", "999us", "1.5ms", "60001ms"] {
       expect run_command("{small} --budget lost=1 --window {window}") == bad_window
     }

@@ -21,6 +21,23 @@ pub const presets: List<Setting> = [
   Setting { name: "unaided", assist: 0 },
 ]
 
+// What --search tries, in order. Each name reads back as its setting.
+pub const grid: List<Setting> = combinations()
+
+fn combinations() -> List<Setting> {
+  var settings = List<Setting>()
+  for growth in [25, 50, 100, 150, 200, 400] {
+    for margin in [20, 100, 300, 1000] {
+      for assist in [0, 10, 25, 50, 90] {
+        name = "growth={growth},margin={margin},assist={assist}"
+        settings.push(Setting { name, growth, margin, assist })
+      }
+    }
+  }
+
+  settings
+}
+
 pub fn Setting.knobs(self) -> Text {
   "growth={@growth},trigger={@trigger},gain={@gain},margin={@margin},assist={@assist}"
 }
