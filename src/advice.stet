@@ -64,7 +64,7 @@ fn trial_of(score: Score, burst_count: Size) -> Trial {
     setting: runtime.pacer.setting,
     memory: runtime.peak,
     lost: Ratio { time: runtime.lost.total(), whole: runtime.clock },
-    delay: score.tally.delay?.worst else panic("the comparison was given a window"),
+    delay: score.delay else panic("the comparison was given a window"),
     scanning: Ratio { time: runtime.scan_time, whole: Micros(runtime.steps) * step_micros },
     recovery: slowest_recovery(score, burst_count),
   }

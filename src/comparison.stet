@@ -17,10 +17,13 @@ pub data Scenario { workload: Workload, machine: Machine, bursts: List<Burst> }
 pub data Tally {
   longest_pause: Micros = 0,  // the most time that one step lost
   recovery: Recovery = Recovery.new(),
-  delay: Delay? = none,
 }
 
-pub data Score { runtime: Runtime, tally: Tally }
+pub data Score {
+  runtime: Runtime,
+  tally: Tally,
+  delay: Micros? = none,  // the most time lost in a window, if the comparison was given one
+}
 
 pub fn Score.name(self) -> Text { @runtime.pacer.setting.name }
 
@@ -63,12 +66,19 @@ pub fn compare(scenario: Scenario, settings: [Setting], window: StepCount? = non
     }
   }
 
-  var tallies = List.filled(settings.size, Tally { delay: window.map(Delay.new) })
+  var tallies = List.filled(settings.size, Tally {})
+  var delays: List<Delay> = if window is some(steps) {
+    List.filled(settings.size, Delay.new(steps))
+  } else {
+    []
+  }
+
   var chart = Chart.new(scenario.workload.steps, settings.size)
   played = simulation.simulate(scenario.workload, scenario.machine, settings, now => {
     chart.record(now)
     if now.first_excess is not none { return }
     for at, run in now.runs { tallies[at].record(run, scenario.bursts) }
+    for at, edit measured in delays { measured.record(now.runs[at].tick.lost.total()) }
   })
 
   peak_live = played.population.peak
@@ -77,7 +87,11 @@ pub fn compare(scenario: Scenario, settings: [Setting], window: StepCount? = non
   }
 
   scores = List.filled_by(settings.size, at => {
-    Score { runtime: played.runs[at].runtime, tally: tallies[at] }
+    Score {
+      runtime: played.runs[at].runtime,
+      tally: tallies[at],
+      delay: delays.get(at).map(measured => measured.worst),
+    }
   })
 
   Comparison { peak_live, verdict: :scored(scores), chart }
@@ -86,5 +100,4 @@ pub fn compare(scenario: Scenario, settings: [Setting], window: StepCount? = non
 fn Tally.record(edit self, run: Run, bursts: [Burst]) {
   @longest_pause = max(@longest_pause, run.tick.lost.total())
   @recovery.record(bursts, run.runtime.steps, run.runtime.clock, run.tick.finished)
-  if edit @delay is some(measured) { measured.record(run.tick.lost.total()) }
 }

@@ -92,10 +92,10 @@ test "delay is the longest pause in a window of one step, and all the lost time 
 ) {
   scenario = scenario_of(cases.draw(seed))
   if compare(scenario, setting.presets, 1).verdict is :scored(scores) {
-    expect scores.all(score => score.tally.delay?.worst == score.tally.longest_pause)
+    expect scores.all(score => score.delay == score.tally.longest_pause)
   }
 
   if compare(scenario, setting.presets, scenario.workload.steps).verdict is :scored(scores) {
-    expect scores.all(score => score.tally.delay?.worst == score.runtime.lost.total())
+    expect scores.all(score => score.delay == score.runtime.lost.total())
   }
 }

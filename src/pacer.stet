@@ -66,7 +66,7 @@ fn Progress.scan_allowance(self, allocating: Size) -> Micros {
 }
 
 // Returns how long the program has to scan in this step, to keep the collection on schedule.
-pub fn Pacer.assist_time(self, progress: Progress, allocating: Size) -> Micros {
+pub inline fn Pacer.assist_time(self, progress: Progress, allocating: Size) -> Micros {
   // The program gives no more of its time than the setting allows.
   claim result >= 0 and result * 100 <= @setting.assist * (result + step_micros)
 

@@ -333,7 +333,7 @@ fn Runtime.stall(edit self) -> Collection {
 }
 
 // Allocates, and then does a millisecond of useful work and any assist that is due.
-fn Runtime.work(edit self, born: Size) {
+inline fn Runtime.work(edit self, born: Size) {
   proved require @has_room(born)
   proved require if @running is some(running) {
     running.scan_left >= 0 and running.collection.stalled == 0

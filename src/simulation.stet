@@ -54,8 +54,9 @@ spec fn is_in_step(runtime: Runtime, machine: Machine, population: Population, t
     and runtime.peak >= population.peak
 }
 
-// Calls `observe` after each step.
-pub fn simulate<E>(
+// Calls `observe` after each step. This, Runtime.work and Pacer.assist_time are inline because a
+// run takes about 7% longer if the compiler leaves them as calls.
+pub inline fn simulate<E>(
   workload: Workload,
   machine: Machine,
   settings: [Setting],
