@@ -5,17 +5,20 @@ import ./population { StepCount }
 import ./setting { Setting }
 import ./units { Micros, step_micros }
 
+pub type HigherCeiling = not_tried | none_helps | helps(ceiling: Size, choice: Setting)
+
 pub data Advice {
   budget: Budget,
   trials: List<Trial>,  // one for each setting that's shown
   choice: Setting?,
+  higher: HigherCeiling = :not_tried,
 }
 
 // There's advice if there's a budget, unless no tuning can help.
 pub data Findings { comparison: Comparison, advice: Advice? = none }
 
 // How far to look beyond the settings that were given.
-pub type Search = off | grid
+pub type Search = off | grid | grid_and_ceilings
 
 pub fn study(scenario: Scenario, settings: [Setting], wanted: Budget?, search: Search) -> Findings {
   compared = comparison.compare(scenario, settings, wanted?.window)
@@ -29,8 +32,19 @@ pub fn study(scenario: Scenario, settings: [Setting], wanted: Budget?, search: S
     trials + try_each(scenario, setting.grid, budget.window)
   }
 
-  at = budget.choose(tried)
-    else return Findings { comparison: compared, advice: Advice { budget, trials, choice: none } }
+  at = budget.choose(tried) else {
+    higher: HigherCeiling = if search is :grid_and_ceilings {
+      raise_ceiling(scenario, settings + setting.grid, budget)
+    } else {
+      :not_tried
+    }
+
+    return Findings {
+      comparison: compared,
+      advice: Advice { budget, trials, choice: none, higher },
+    }
+  }
+
   choice = tried[at].setting
   if at < settings.size {
     return Findings { comparison: compared, advice: Advice { budget, trials, choice } }
@@ -41,6 +55,23 @@ pub fn study(scenario: Scenario, settings: [Setting], wanted: Budget?, search: S
     comparison: comparison.compare(scenario, settings + [choice], budget.window),
     advice: Advice { budget, trials: trials + [tried[at]], choice },
   }
+}
+
+const ceiling_percents = [125, 150, 200, 300, 400]
+
+// Finds the first of the higher ceilings at which there's a choice.
+fn raise_ceiling(scenario: Scenario, settings: [Setting], budget: Budget) -> HigherCeiling {
+  var raised = copy scenario
+  for percent in ceiling_percents {
+    // It's above 64 PiB.
+    raised.machine.ceiling = Size.of(i128(scenario.machine.ceiling) * percent / 100) else continue
+    trials = try_each(raised, settings, budget.window)
+    if budget.choose(trials) is some(at) {
+      return :helps(raised.machine.ceiling, trials[at].setting)
+    }
+  }
+
+  :none_helps
 }
 
 // Each setting that's being played keeps a window of steps, and a time for every burst. So they're

@@ -45,7 +45,7 @@ data Options {
   view: View = :summary,  // what to print
   limits: List<Text>,  // what you can afford, such as lost=2%,delay=40ms
   // delay is the most time lost in this much work, from 1ms to 60s (100ms by default)
-  search: Bool,  // also try 120 combinations of growth, margin and assist against the budget
+  search: Bool,  // also try 120 combinations of growth, margin and assist, and then higher ceilings
   window: Window?,
 }
   where window is none or not limits.is_empty(), "--window needs --budget",
@@ -86,8 +86,10 @@ fn read_budget(options: Options) -> Budget? {
   given
 }
 
+// Only the summary can say what a higher ceiling would do.
 fn search_of(options: Options) -> Search {
-  if options.search { :grid } else { :off }
+  if not options.search { return :off }
+  if options.view is :summary { :grid_and_ceilings } else { :grid }
 }
 
 fn read_text(file: cli.File) -> Text {

@@ -568,6 +568,122 @@ test "if no tuning can help, a budget and a search change nothing" with scenario
   )
 }
 
+test "if nothing meets the budget, the search names a higher ceiling that helps" with scenarios {
+  expected = """
+    Trace    16.000 s of work, 2.5 GiB allocated, at most 181.6 MiB live
+    Machine  400.0 MiB ceiling, scans 400.0 MiB/s, pauses 100 us for each collection
+    Bursts   5.000 s to 5.600 s, 10.600 s to 11.000 s
+
+    Setting  Peak memory         Lost time   Stalled  Longest pause      Late  Recovery
+    default    390.9 MiB  1200.9 ms (7.0%)         0         1.1 ms  19 of 49  184.0 ms
+    roomy      399.6 MiB   932.4 ms (5.5%)  263.8 ms       212.2 ms  11 of 22  206.4 ms
+
+    Least memory      default
+    Least lost time   roomy
+    Fastest recovery  default
+
+    Setting  Delay in 100 ms  Scanning  Misses
+    default         100.1 ms     57.2%  lost
+    roomy           281.6 ms     29.5%  delay
+
+    No setting tried meets the budget.
+    With --ceiling 524288000 (500.0 MiB), choose growth=150,margin=100,assist=50
+
+                0                                                       16.000 s
+    allocation  ▁▁▁▁▁▁▁▁▁▁▁▁▁▁▁▁▁▁▁▁▅▅▅▁▁▁▁▁▁▁▁▁▁▁▁▁▁▁▁▁▁▁██▁▁▁▁▁▁▁▁▁▁▁▁▁▁▁▁▁▁▁▁
+    live data   ▁▁▁▂▂▂▂▂▂▂▂▂▂▂▂▂▂▂▂▂▃▄▄▃▂▂▂▂▂▂▂▂▂▂▂▂▂▂▂▂▂▂▂▃▃▃▂▂▂▂▂▂▂▂▂▂▂▂▂▂▂▂▂▂
+    default     ▁▁▁▂▂▃▃▃▃▃▃▃▃▃▃▃▃▃▃▃▆██▆▆▅▃▃▃▃▃▃▃▃▃▃▃▃▃▃▃▃▅█▆▄▄▃▃▃▃▃▃▃▃▃▃▃▃▃▃▃▃▃
+                ++++ + + . .........+++......... .........+++............ ......
+    roomy       ▁▁▁▂▂▃▃▃▃▃▄▄▅▅▆▃▃▄▄▅▇██▇▇▆▃▃▄▄▅▃▃▄▄▅▅▃▃▄▄▅▇██▅▄▄▅▅▆▆▆▃▄▄▅▅▃▃▄▄▅▅
+                . +   ++     ..     +!!...   ..    ..     +!+.     ..    .     .
+
+    A full bar is 400.0 MiB, or an allocation rate of 1.5 GiB/s.
+    Under each heap:  . collecting   + the program assists   ! the program is stalled
+
+    """
+  expect_report(
+    server_trace,
+    server_lifetimes,
+    "--scan 400MiB --ceiling 400MiB --try default --try roomy "
+      + "--budget scanning=60%,delay=120ms --budget lost=6 --search",
+    expected,
+    exit_code: 4,
+  )
+}
+
+test "the search says if no higher ceiling helps" with scenarios {
+  expected = """
+    Trace    0.460 s of work, 64.0 MiB allocated, at most 6.0 MiB live
+    Machine  24.0 MiB ceiling, scans 500.0 MiB/s, pauses 100 us for each collection
+    Bursts   0.140 s to 0.160 s
+
+    Setting  Peak memory       Lost time  Stalled  Longest pause     Late  Recovery
+    default     13.0 MiB  19.3 ms (4.0%)        0         1.1 ms  7 of 21    3.0 ms
+
+    Setting  Delay in 1 ms  Scanning  Misses
+    default         1.1 ms     38.8%  memory, recovery
+
+    No setting tried meets the budget.
+    No higher ceiling tried helps.
+
+                0                                                        0.460 s
+    allocation  ▁▁▁▁▁▁▁▁▁▁▁▁▁▁▁▁▁▁▁████▁▁▁▁▁▁▁▁▁▁▁▁▁▁▁▁▁▁▁▁▁▁▁▁▁▁▁▁▁▁▁▁▁▁▁▁▁▁▁▁▁
+    live data   ▁▁▁▁▂▂▂▂▂▂▂▂▂▂▂▂▂▂▂▂▂▂▂▂▂▂▂▂▂▂▂▂▂▂▂▂▂▂▂▂▂▂▂▂▂▂▂▂▂▂▂▂▂▂▂▂▂▂▂▂▂▂▂▂
+    default     ▁▁▁▁▂▂▂▂▂▃▃▃▂▃▃▃▃▃▃▄▅▅▄▃▂▃▂▃▃▂▃▃▃▃▃▃▃▃▃▃▃▃▃▃▃▃▃▃▃▃▃▃▃▂▃▃▃▂▃▃▃▂▃▃
+                   .. .+  ..  ...  ++++... ..  ..  ..  ..  ..  ..  ..  ..  ..
+
+    A full bar is 24.0 MiB, or an allocation rate of 1000.0 MiB/s.
+    Under each heap:  . collecting   + the program assists   ! the program is stalled
+
+    """
+  expect_report(
+    short_trace,
+    short_lifetimes,
+    "--scan 500MiB --ceiling 24MiB --try default "
+      + "--budget memory=5MiB,recovery=1ms --window 1ms --search",
+    expected,
+    exit_code: 4,
+  )
+}
+
+// No scan can end in time here, so the program loses no time only if the ceiling holds all its
+// bytes.
+fn advice_on_ceiling(bytes: Int, ceiling: Int) -> Text {
+  write_file("trace", "duration,bytes,kind\n1ms,1,cache\n8ms,{bytes - 1},scratch\n")
+  result = run_command(
+    "trace lifetimes --scan 1 --ceiling {ceiling} --pause 0 --try unaided --budget lost=0 --search"
+  )
+  expect result.exit_code == 4
+  (_, some(rest)) =
+    result.stdout.cut_text("No setting tried meets the budget.\n") else panic("there's no choice")
+  rest.lines()[0]
+}
+
+test "the first higher ceiling that helps is named, rounded down to a byte" with scenarios {
+  with_tool(() => {
+    var last = 1003
+    for ceiling in [1253, 1504, 2006, 3009, 4012] {
+      for bytes in [last + 1, ceiling] {
+        expect advice_on_ceiling(bytes, 1003)
+          == "With --ceiling {ceiling} ({units.size_text(ceiling)}), choose unaided"
+      }
+
+      last = ceiling
+    }
+
+    expect advice_on_ceiling(last + 1, 1003) == "No higher ceiling tried helps."
+  })
+}
+
+test "a ceiling of 64 PiB is tried, and none above it" with scenarios {
+  most = 1 << 56
+  with_tool(() => {
+    expect advice_on_ceiling(most, most / 2) == "With --ceiling {most} (64.0 PiB), choose unaided"
+    expect advice_on_ceiling(most, most / 2 + 1) == "No higher ceiling tried helps."
+    expect advice_on_ceiling(most, most - 1) == "No higher ceiling tried helps."
+  })
+}
+
 test "with no choice every view exits with 4, and only the summary says more" with scenarios {
   with_tool(() => {
     command = "{small} --view {each("collections", "steps")}"
