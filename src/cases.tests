@@ -3,7 +3,15 @@ import random
 
 pub data Share { percent: Int, lifetime: Int? }  // in steps, or none for forever
 pub data Row { steps: Int, bytes: Int, kind: Int }
-pub data Knobs { growth: Int, trigger: Int, gain: Int, margin: Int, assist: Int }
+
+pub data Knobs {
+  growth: Int,
+  trigger: Int,
+  gain: Int,
+  margin: Int,
+  assist: Int,
+  is_searched: Bool = false,
+}
 
 // Times are in microseconds, percents in millionths and the window in steps.
 pub data Limits {
@@ -24,6 +32,7 @@ pub data Case {
   burst: Int?,
   settings: List<Knobs>,
   limits: Limits? = none,
+  searches: Bool = false,
 }
 
 fn one_of(edit rng: random.Rng, choices: [Int]) -> Int { choices[rng.below(choices.size)] }
@@ -76,6 +85,10 @@ pub fn draw(seed: u32) -> Case {
 }
 
 pub fn Knobs.name(self) -> Text {
+  if @is_searched { "growth={@growth},margin={@margin},assist={@assist}" } else { @in_full() }
+}
+
+pub fn Knobs.in_full(self) -> Text {
   "growth={@growth},trigger={@trigger},gain={@gain},margin={@margin},assist={@assist}"
 }
 
@@ -100,6 +113,7 @@ pub fn Case.arguments(self) -> Text {
   if @burst is some(rate) { text += " --burst {rate}" }
   for knobs in @settings { text += " --try {knobs.name()}" }
   if @limits is some(limits) { text += limits.arguments() }
+  if @searches { text += " --search" }
   text
 }
 

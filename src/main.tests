@@ -931,6 +931,50 @@ test "a budget changes no step or collection" (seed: u32) with scenarios {
   }
 }
 
+test "each view of a search matches the slow model" (seed: u32) with scenarios {
+  set_time_limit(120s)
+  case = model_budget.draw_search(seed)
+  shown = model_budget.shown(case)
+  exit_code = model_views.exit_code(shown)
+  expect_view(case, :summary, CommandResult { exit_code, stdout: model_views.summary(shown) })
+  if model.fits(case) {
+    expect_view(case, :steps, CommandResult { exit_code, stdout: model_views.steps(shown) })
+    expect_view(case, :collections, CommandResult {
+      exit_code,
+      stdout: model_views.collections(shown),
+    })
+  }
+}
+
+// Returns the ceiling and the setting that a summary advises.
+fn advised(report: Str, ceiling: Int) -> (Int, Text)? {
+  for line in report.lines() {
+    match line.words().list() {
+      ["Choose", name] => return (ceiling, name)
+      ["With", "--ceiling", bytes, _, _, "choose", name] =>
+        return (bytes.to_int() else panic("it's in bytes"), name)
+      else => {}
+    }
+  }
+
+  none
+}
+
+test "a setting that a search names meets the budget when it's run alone" (seed: u32)
+    with scenarios {
+  set_time_limit(120s)
+  case = model_budget.draw_search(seed)
+  with_tool(() => {
+    write_file("trace", case.trace_csv())
+    write_file("lifetimes", case.lifetimes_csv())
+    if advised(run_command(case.arguments()).stdout, case.ceiling) is some((ceiling, name)) {
+      alone = Case { ..case, ceiling, settings: [], searches: false }
+      result = run_command("{alone.arguments()} --try {name}")
+      expect result.exit_code == 0 and result.stdout.contains("  -\n\nChoose {name}\n")
+    }
+  })
+}
+
 // Sizes of every magnitude, up to the largest that is accepted.
 type Power = Int where 0 <= it <= 56
 

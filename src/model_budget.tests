@@ -1,5 +1,5 @@
-// A slow model of a budget and its choice, as README.md gives them. It shares no code with the
-// program.
+// A slow model of a budget, its choice and the search, as README.md gives them. It shares no code
+// with the program.
 import random
 import ./cases { Case, Knobs, Limits }
 import ./model
@@ -55,6 +55,45 @@ pub fn choice(case: Case, limits: Limits) -> Int? {
   ranks.sorted().first().map(rank => rank.2)
 }
 
+pub fn grid() -> List<Knobs> {
+  List.filled_by(120, at => Knobs {
+    growth: [25, 50, 100, 150, 200, 400][at / 20],
+    trigger: 70,
+    gain: 50,
+    margin: [20, 100, 300, 1000][at / 5 % 4],
+    assist: [0, 10, 25, 50, 90][at % 5],
+    is_searched: true,
+  })
+}
+
+// Returns the choice among the case's settings and the search's, at this ceiling.
+fn search(case: Case, limits: Limits, ceiling: Int) -> Knobs? {
+  settings = case.settings + grid()
+  choice(Case { ..case, ceiling, settings }, limits).map(at => settings[at])
+}
+
+// Returns the case with the settings that its views show.
+pub fn shown(case: Case) -> Case {
+  if case.searches
+      and model.fits(case)
+      and case.limits is some(limits)
+      and search(case, limits, case.ceiling) is some(knobs)
+      and knobs.is_searched {
+    return Case { ..case, settings: case.settings + [knobs] }
+  }
+
+  case
+}
+
+pub fn higher_ceiling(case: Case, limits: Limits) -> (Int, Knobs)? {
+  for quarters in [5, 6, 8, 12, 16] {
+    ceiling = case.ceiling * quarters / 4
+    if search(case, limits, ceiling) is some(knobs) { return (ceiling, knobs) }
+  }
+
+  none
+}
+
 fn near(edit rng: random.Rng, figure: Int) -> Int {
   max(figure + [-1, 0, 0, 0, 1][rng.below(5)], 0)
 }
@@ -90,6 +129,28 @@ pub fn draw_limits(case: Case, knobs: Knobs, seed: u32) -> Limits {
 pub fn draw(seed: u32) -> Case {
   case = cases.draw(seed)
   Case { ..case, limits: draw_limits(case, case.settings[seed % case.settings.size], seed) }
+}
+
+// Draws a case with a search. The model may have to play it 738 times, so its trace is short. Its
+// limits suit one of the search's settings, at this ceiling or a higher one.
+pub fn draw_search(seed: u32) -> Case {
+  drawn = cases.draw(seed)
+  case = Case { ..drawn, rows: drawn.rows.first_items(3), searches: true }
+  roomier = Case { ..case, ceiling: case.ceiling * [1, 2, 4][seed % 3] }
+  Case { ..case, limits: draw_limits(roomier, grid()[seed / 3 % 120], seed) }
+}
+
+test "the drawn searches end in each way" {
+  var endings = Set<Text>()
+  for case in List.filled_by(60, seed => draw_search(u32(seed))).filter(model.fits) {
+    limits = case.limits else panic("it has a budget")
+    endings.add(match search(case, limits, case.ceiling) {
+      some(knobs) => if knobs.is_searched { "searched" } else { "compared" }
+      none => if higher_ceiling(case, limits) is none { "nothing" } else { "higher ceiling" }
+    })
+  }
+
+  expect endings.size == 4
 }
 
 test "the drawn budgets miss each limit, and end with each kind of choice" {

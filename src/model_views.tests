@@ -24,7 +24,7 @@ pub fn collections(case: Case) -> Text {
   case.settings
     .map(knobs => {
       outcome = model.play(case, knobs)
-      "{knobs.name()}: {knobs.name()}\n\n{listing(outcome)}\n{totals(outcome)}{recoveries(case, outcome)}"
+      "{knobs.name()}: {knobs.in_full()}\n\n{listing(outcome)}\n{totals(outcome)}{recoveries(case, outcome)}"
     })
     .join("\n")
 }
@@ -132,8 +132,12 @@ fn misses(case: Case, limits: Limits) -> Text {
 }
 
 fn choice(case: Case, limits: Limits) -> Text {
-  at = model_budget.choice(case, limits) else return "No setting tried meets the budget.\n"
-  "Choose {case.settings[at].name()}\n"
+  if model_budget.choice(case, limits) is some(at) { return "Choose {case.settings[at].name()}\n" }
+  unmet = "No setting tried meets the budget.\n"
+  if not case.searches { return unmet }
+  (ceiling, knobs) =
+    model_budget.higher_ceiling(case, limits) else return "{unmet}No higher ceiling tried helps.\n"
+  "{unmet}With --ceiling {ceiling} ({size_text(ceiling)}), choose {knobs.name()}\n"
 }
 
 fn most(numbers: [Int]) -> Int { numbers.max() else 0 }
