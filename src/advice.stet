@@ -1,7 +1,9 @@
 // Compares the settings, and says which of them to choose for a budget.
 import ./budget { Budget, Ratio, Trial }
 import ./comparison { Comparison, Scenario, Score }
+import ./demand
 import ./population { StepCount }
+import ./runtime { Machine }
 import ./setting { Setting }
 import ./units { Micros, step_micros }
 
@@ -12,6 +14,7 @@ pub data Advice {
   trials: List<Trial>,  // one for each setting that's shown
   choice: Setting?,
   higher: HigherCeiling = :not_tried,
+  tried: ProofOnly<List<Trial>>,  // all those at the given ceiling, as the claims remember them
 }
 
 // There's advice if there's a budget, unless no tuning can help.
@@ -21,6 +24,60 @@ pub data Findings { comparison: Comparison, advice: Advice? = none }
 pub type Search = off | grid | grid_and_ceilings
 
 pub fn study(scenario: Scenario, settings: [Setting], wanted: Budget?, search: Search) -> Findings {
+  // The verdict is the trace's own, whatever the budget.
+  claim result.comparison.peak_live == scenario.most_live()
+  claim (result.comparison.verdict is :scored(_)) == scenario.fits()
+  claim if result.comparison.verdict is :no_tuning_helps(step) {
+    demand.is_first_excess(scenario.workload.phases, step, scenario.machine.ceiling)
+  }
+
+  // The given settings are shown in order, and then the choice, if it's one of the search's.
+  claim if result.comparison.verdict is :scored(scores) {
+    scores.size >= settings.size and every at, score in scores {
+      scenario.was_played_by(score.runtime)
+        and if at < settings.size {
+          score.runtime.pacer.setting == settings[at]
+        } else {
+          at == settings.size
+            and search is not :off
+            and result.advice?.choice == score.runtime.pacer.setting
+        }
+    }
+  }
+
+  claim if result.advice?.choice is some(choice) and result.comparison.verdict is :scored(scores) {
+    any score in scores { score.runtime.pacer.setting == choice }
+  }
+
+  // The settings that were tried are the given ones, and then the search's.
+  claim (result.advice is not none) == (wanted is not none and scenario.fits())
+  claim if result.advice is some(advice) {
+    advice.budget == wanted
+      and are_trials_of(
+        advice.tried,
+        if search is :off { settings } else { settings + setting.grid },
+      )
+  }
+
+  // The choice is the best of them that meets the budget, and there's none only if none does.
+  claim if result.advice is some(advice) {
+    if advice.choice is some(choice) {
+      is_chosen(choice, advice.budget, advice.tried) and advice.higher is :not_tried
+    } else {
+      advice.budget.is_met_by_none(advice.tried)
+        and (advice.higher is :not_tried) == (search is not :grid_and_ceilings)
+    }
+  }
+
+  // Unless there has turned out to be no choice, all that's played is the scenario that was given.
+  claim before comparison.compare(played, _, window) {
+    Budget.choose returned none or (identical(played, scenario) and window == wanted?.window)
+  }
+
+  claim before raise_ceiling(given, candidates, limits) {
+    identical(given, scenario) and candidates == settings + setting.grid and limits == wanted
+  }
+
   compared = comparison.compare(scenario, settings, wanted?.window)
   budget = wanted else return Findings { comparison: compared }
   :scored(scores) = compared.verdict else return Findings { comparison: compared }
@@ -41,19 +98,32 @@ pub fn study(scenario: Scenario, settings: [Setting], wanted: Budget?, search: S
 
     return Findings {
       comparison: compared,
-      advice: Advice { budget, trials, choice: none, higher },
+      advice: Advice { budget, trials, choice: none, higher, tried: proof_only(tried) },
     }
   }
 
   choice = tried[at].setting
   if at < settings.size {
-    return Findings { comparison: compared, advice: Advice { budget, trials, choice } }
+    return Findings {
+      comparison: compared,
+      advice: Advice { budget, trials, choice, tried: proof_only(tried) },
+    }
   }
 
   // The search's choice joins the compared settings.
   Findings {
     comparison: comparison.compare(scenario, settings + [choice], budget.window),
-    advice: Advice { budget, trials: trials + [tried[at]], choice },
+    advice: Advice { budget, trials: trials + [tried[at]], choice, tried: proof_only(tried) },
+  }
+}
+
+spec fn are_trials_of(trials: [Trial], settings: [Setting]) -> Bool {
+  trials.size == settings.size and every at in 0..trials.size { trials[at].setting == settings[at] }
+}
+
+spec fn is_chosen(choice: Setting, budget: Budget, trials: [Trial]) -> Bool {
+  any at in 0..trials.size {
+    trials[at].setting == choice and budget.is_choice(trials, at)
   }
 }
 
@@ -61,9 +131,34 @@ const ceiling_percents = [125, 150, 200, 300, 400]
 
 // Finds the first of the higher ceilings at which there's a choice.
 fn raise_ceiling(scenario: Scenario, settings: [Setting], budget: Budget) -> HigherCeiling {
+  claim result is not :not_tried
+
+  // Nothing changes but the ceiling.
+  claim before try_each(raised, tried, window) {
+    identical(raised, Scenario {
+      ..scenario,
+      machine: Machine { ..scenario.machine, ceiling: raised.machine.ceiling },
+    })
+      and tried == settings
+      and window == budget.window
+  }
+
+  // The setting that's named is the choice at the ceiling that's named, and no other ceiling that
+  // was tried has one.
+  claim if result is :helps(ceiling, choice) {
+    any try_each(raised, _, _) returned trials {
+      raised.machine.ceiling == ceiling and is_chosen(choice, budget, trials)
+    }
+  }
+
+  claim every try_each(raised, _, _) returned trials {
+    budget.is_met_by_none(trials)
+      or (result is :helps(ceiling, _) and ceiling == raised.machine.ceiling)
+  }
+
   var raised = copy scenario
   for percent in ceiling_percents {
-    // It's above 64 PiB.
+    // Nothing above 64 PiB is a Size.
     raised.machine.ceiling = Size.of(i128(scenario.machine.ceiling) * percent / 100) else continue
     trials = try_each(raised, settings, budget.window)
     if budget.choose(trials) is some(at) {
@@ -79,8 +174,16 @@ fn raise_ceiling(scenario: Scenario, settings: [Setting], budget: Budget) -> Hig
 const batch_size = 20
 
 fn try_each(scenario: Scenario, settings: [Setting], window: StepCount) -> List<Trial> {
+  claim are_trials_of(result, settings)
+  claim before comparison.compare(played, _, steps) {
+    identical(played, scenario) and steps == window
+  }
+
   var trials = List<Trial>()
-  for batch in settings.chunks(batch_size) {
+  while trials.size < settings.size {
+    invariant trials.size <= settings.size and are_trials_of(trials, settings[..trials.size])
+
+    batch = settings[trials.size..].first_items(batch_size)
     :scored(scores) =
       comparison.compare(scenario, batch, window).verdict else panic("the live data fits")
     trials += scores.map(score => trial_of(score, scenario.bursts.size))
@@ -102,6 +205,13 @@ fn trial_of(score: Score, burst_count: Size) -> Trial {
 }
 
 fn slowest_recovery(score: Score, burst_count: Size) -> Micros? {
+  claim if result is some(slowest) {
+    (every at in 0..burst_count { score.recovery(at) is some(time) and time <= slowest })
+      and (slowest == 0 or any at in 0..burst_count { score.recovery(at) == slowest })
+  } else {
+    any at in 0..burst_count { score.recovery(at) is none }
+  }
+
   var slowest: Micros = 0
   for at in 0..burst_count { slowest = max(slowest, try score.recovery(at)) }
   slowest

@@ -30,9 +30,15 @@ pub data Budget {
 // A time, as a part of a longer or shorter one.
 pub data Ratio { time: Micros, whole: Micros } where time >= 0 and whole > 0
 
+spec fn Ratio.is_within(self, limit: Percent) -> Bool {
+  @time * 100 * 10_000 <= limit.units * @whole
+}
+
 // A limit is a whole number of millionths, so rounding up to one doesn't change the answer. It
 // keeps the product of a huge limit and a huge time from overflowing.
 fn Ratio.exceeds(self, limit: Percent) -> Bool {
+  claim result == not @is_within(limit)
+
   millionths = @time.mul_div(1_000_000, @whole, :ceiling) else panic("a ratio's millionths fit")
   millionths > limit.units
 }
@@ -47,6 +53,30 @@ pub data Trial {
   recovery: Micros?,  // the slowest, which is 0 if there are no bursts, or none if any has none
 }
 
+// Every figure that has a limit is at most that.
+pub spec fn Budget.is_met_by(self, trial: Trial) -> Bool {
+  (if @memory is some(most) { trial.memory <= most })
+    and (if @lost is some(most) { trial.lost.is_within(most) })
+    and (if @delay is some(most) { trial.delay <= most })
+    and (if @scanning is some(most) { trial.scanning.is_within(most) })
+    and (if @recovery is some(most) { trial.recovery is some(time) and time <= most })
+}
+
+// The trial at this position meets the budget. Any other that does has more memory, or as much and
+// more lost time, or as much of both and comes later.
+pub spec fn Budget.is_choice(self, trials: [Trial], at: Int) -> Bool {
+  0 <= at < trials.size and @is_met_by(trials[at]) and every other in 0..trials.size {
+    if @is_met_by(trials[other]) {
+      (trials[at].memory, trials[at].lost.time, at)
+        <= (trials[other].memory, trials[other].lost.time, other)
+    }
+  }
+}
+
+pub spec fn Budget.is_met_by_none(self, trials: [Trial]) -> Bool {
+  every trial in trials { not @is_met_by(trial) }
+}
+
 fn Budget.is_missed(self, limit: Limit, trial: Trial) -> Bool {
   match limit {
     :memory => @memory is some(most) and trial.memory > most
@@ -58,6 +88,8 @@ fn Budget.is_missed(self, limit: Limit, trial: Trial) -> Bool {
 }
 
 pub fn Budget.misses(self, trial: Trial) -> List<Limit> {
+  claim result.is_empty() == @is_met_by(trial)
+
   Limit.all.filter(limit => @is_missed(limit, trial))
 }
 
@@ -67,8 +99,16 @@ fn Trial.is_cheaper_than(self, other: Trial) -> Bool {
 
 // Returns the position of the choice, or none if every trial misses a limit.
 pub fn Budget.choose(self, trials: [Trial]) -> Size? {
+  claim if result is some(at) { @is_choice(trials, at) } else { @is_met_by_none(trials) }
+
   var choice: Size? = none
   for at, trial in trials {
+    invariant if choice is some(best) {
+      @is_choice(trials[..at], best)
+    } else {
+      @is_met_by_none(trials[..at])
+    }
+
     if not @misses(trial).is_empty() { continue }
     if choice is some(best) and not trial.is_cheaper_than(trials[best]) { continue }
     choice = at

@@ -149,18 +149,17 @@ fn print_view(view: View, scenario: Scenario, findings: Findings, print: fn([u8]
 // Returns the exit code.
 fn run(options: Options) -> u8 {
   // It's 1 just when the live data of the trace that was read exceeds the ceiling that was given.
-  // Otherwise it's 4 if there's a budget and no choice, and else 0.
   claim if succeeds {
     any read_workload(_) returned workload {
+      (result == 1) == (demand.most_live(workload.phases, workload.steps) > options.ceiling.bytes)
+    }
+  }
+
+  // Otherwise it's 4 if there's a budget and no choice, and else 0.
+  claim if succeeds and result != 1 {
+    any advice.study(_, _, _, _) returned findings {
       result
-        == if demand.most_live(workload.phases, workload.steps) > options.ceiling.bytes {
-          1
-        } else if not options.limits.is_empty()
-            and any advice.study(_, _, _, _) returned findings { findings.advice?.choice is none } {
-              4
-            } else {
-              0
-            }
+        == if not options.limits.is_empty() and findings.advice?.choice is none { 4 } else { 0 }
     }
   }
 

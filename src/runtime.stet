@@ -146,6 +146,10 @@ pub type Runtime {
   claim @lost.stalled
     == @finished.sum(collection => collection.stalled) + (@running?.collection.stalled else 0)
 
+  // The scan time is that of every collection that has started, however far it has got.
+  claim @scan_time
+    == @finished.sum(collection => collection.scan_time) + (@running?.collection.scan_time else 0)
+
   claim if @running is some(running) {
     running.is_on_the_clock(@clock, @machine)
       and @ledger.condemned == running.collection.start_heap - running.collection.live
