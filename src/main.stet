@@ -44,9 +44,8 @@ data Options {
   burst: ByteSize?,  // a burst allocates more than this in a second (twice the median by default)
   view: View = :summary,  // what to print
   limits: List<Text>,  // what you can afford, such as lost=2%,delay=40ms
-  // delay is the most time lost in this much work, from 1ms to 60s (100ms by default)
+  window: Window?,  // delay is the most time lost in this much work (100ms by default)
   search: Bool,  // also try 120 combinations of growth, margin and assist, and then higher ceilings
-  window: Window?,
 }
   where window is none or not limits.is_empty(), "--window needs --budget",
     not search or not limits.is_empty(), "--search needs --budget"

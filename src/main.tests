@@ -869,10 +869,13 @@ test "the help names every preset" with scenarios {
   })
 }
 
-test "the help names every limit" with scenarios {
+test "the help names every limit, and describes the options for a budget" with scenarios {
   with_tool(() => {
     help = run_command("--help").stdout
     expect budget.Limit.all.all(limit => help.contains(" {limit.name}="))
+    for (option, word) in [("--budget", "afford"), ("--window", "100ms"), ("--search", "120")] {
+      expect help.lines().any(line => line.starts_with("  {option} ") and line.contains(word))
+    }
   })
 }
 
