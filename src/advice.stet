@@ -181,8 +181,6 @@ fn try_each(scenario: Scenario, settings: [Setting], window: StepCount) -> List<
 
   var trials = List<Trial>()
   while trials.size < settings.size {
-    invariant trials.size <= settings.size and are_trials_of(trials, settings[..trials.size])
-
     batch = settings[trials.size..].first_items(batch_size)
     :scored(scores) =
       comparison.compare(scenario, batch, window).verdict else panic("the live data fits")

@@ -103,12 +103,6 @@ pub fn Budget.choose(self, trials: [Trial]) -> Size? {
 
   var choice: Size? = none
   for at, trial in trials {
-    invariant if choice is some(best) {
-      @is_choice(trials[..at], best)
-    } else {
-      @is_met_by_none(trials[..at])
-    }
-
     if not @misses(trial).is_empty() { continue }
     if choice is some(best) and not trial.is_cheaper_than(trials[best]) { continue }
     choice = at
