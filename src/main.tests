@@ -1003,6 +1003,27 @@ test "each view prints for extreme sizes, speeds and settings" (
   })
 }
 
+test "a search ends, and says what it found, for extreme sizes, speeds and limits" (
+  kept: Power,
+  scan: Power,
+  pause_hours: u16,
+  limit: Power,
+) with scenarios {
+  half = (1 << kept) / 2
+  most = 1 << limit
+  percent = "{most / 10_000}.{(most % 10_000).zero_pad(4)}"
+  command =
+    "trace lifetimes --scan {1 << scan} --ceiling {max(half + half / 2, 1)} --pause {pause_hours}h "
+      + "--budget memory={most},lost={percent},delay={most}us,scanning={percent} --search"
+  with_tool(() => {
+    write_file("trace", "duration,bytes,kind\n1ms,{half},cache\n2ms,{half / 2 * 2},scratch\n")
+    result = run_command(command)
+    is_unmet = result.stdout.contains("\nNo setting tried meets the budget.\n")
+    expect result.stderr == "" and result.exit_code == if is_unmet { 4 } else { 0 }
+    expect result.stdout.contains("\nChoose ") != is_unmet
+  })
+}
+
 test "bad input is refused, with its place" with scenarios {
   with_tool(() => {
     expect run_command("x lifetimes --scan 1 --ceiling 1") == refusal("x: no such file or folder")

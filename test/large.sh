@@ -36,6 +36,10 @@ awk -F, -v total="$total" '
   END { if (!failed && (NR != 601001 || allocated != total)) fail("the trace was cut short") }
 ' steps.csv
 
+# The longest window slides over the whole trace, for each of the search's settings.
+gcpace --budget lost=50%,delay=60s --window 60s --search > summary
+grep -q '^Choose ' summary
+
 # A burst in every other step. Each step collects a heap that's over its goal, so all the recoveries
 # stay open to the end. That would be very slow if each step or collection went through them.
 awk 'BEGIN {

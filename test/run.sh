@@ -54,5 +54,10 @@ for ceiling in 400MiB 150MiB; do
   done
 done
 
+for view in summary collections steps; do
+  expect_exit 4 compare --ceiling 400MiB --budget lost=0 --view "$view"
+  expect_loss_reported compare --ceiling 400MiB --budget lost=0 --view "$view"
+done
+
 expect_loss_reported "$PROGRAM" --help
 expect_loss_reported "$PROGRAM" -h
