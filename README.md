@@ -2,7 +2,8 @@
 
 Steps a program's heap and a concurrent garbage collector through a trace of allocations, and shows
 when the collector starts too late. It compares controller settings by peak memory, lost running
-time and recovery after a burst, or says that no tuning can help.
+time and recovery after a burst, or says that no tuning can help. Given a budget, it finds a setting
+that meets it.
 
 Build it with `stet release -o out/gcpace`, and then:
 
@@ -44,12 +45,91 @@ Under each heap:  . collecting   + the program assists   ! the program is stalle
   whatever allocates at more than twice the trace's median rate.
 
 It exits with 0 after a comparison, 1 if no tuning can help, 2 for bad input, 3 if output was
-lost, and 141 if its reader closed the pipe.
+lost, 4 if no setting tried meets the budget, and 141 if its reader closed the pipe.
 
 Six settings take about a second for each hour of a trace, plus the time to read its rows.
 Memory is about 16 bytes for each row and each lifetime of its kind, and up to about 120 MB for each
 hour of the longest lifetime that ends within the trace. Large input is neither refused nor stepped
 more coarsely, so a year's trace takes hours.
+
+## Finding a setting for a budget
+`--budget` says what you can afford, and `--search` looks for a setting that meets it:
+
+```
+$ out/gcpace examples/trace.csv examples/lifetimes.csv --scan 400MiB --ceiling 600MiB \
+    --try default --try unaided --budget lost=2%,delay=40ms --search
+Trace    16.000 s of work, 2.5 GiB allocated, at most 181.6 MiB live
+Machine  600.0 MiB ceiling, scans 400.0 MiB/s, pauses 100 us for each collection
+Bursts   5.000 s to 5.600 s, 10.600 s to 11.000 s
+
+Setting                         Peak memory         Lost time  Stalled  Longest pause      Late  Recovery
+default                           390.9 MiB  1200.9 ms (7.0%)        0         1.1 ms  19 of 49  184.0 ms
+unaided                           599.2 MiB   100.3 ms (0.6%)  96.1 ms        96.1 ms  13 of 42  345.0 ms
+growth=400,margin=20,assist=25    527.7 MiB   231.6 ms (1.4%)        0         333 us   6 of 14  227.3 ms
+
+Least memory      default
+Least lost time   unaided
+Fastest recovery  default
+
+Setting                         Delay in 100 ms  Scanning  Misses
+default                                100.1 ms     57.2%  lost, delay
+unaided                                 96.2 ms     43.9%  delay
+growth=400,margin=20,assist=25          33.3 ms     17.6%  -
+
+Choose growth=400,margin=20,assist=25
+
+                                0                                                       16.000 s
+allocation                      ▁▁▁▁▁▁▁▁▁▁▁▁▁▁▁▁▁▁▁▁▅▅▅▁▁▁▁▁▁▁▁▁▁▁▁▁▁▁▁▁▁▁██▁▁▁▁▁▁▁▁▁▁▁▁▁▁▁▁▁▁▁▁
+live data                       ▁▁▁▁▁▁▁▁▁▁▁▁▁▁▁▁▁▁▁▁▂▃▃▂▁▁▁▁▁▁▁▁▁▁▁▁▁▁▁▁▁▁▂▂▂▂▁▁▁▁▁▁▁▁▁▁▁▁▁▁▁▁▁▁
+default                         ▁▁▁▁▂▂▂▂▂▂▂▂▂▂▂▂▂▂▂▂▄▅▆▄▄▃▂▂▂▂▂▂▂▂▂▂▂▂▂▂▂▂▄▆▄▃▃▂▂▂▂▂▂▂▂▂▂▂▂▂▂▂▂▂
+                                ++++ + + . .........+++......... .........+++............ ......
+unaided                         ▁▁▁▁▂▂▂▂▂▂▂▂▂▂▂▂▂▂▂▂▄▇▇█▅▂▂▂▂▂▂▂▂▂▂▂▂▂▂▂▂▂▅█▆▆▄▃▂▂▂▂▂▂▂▂▂▂▂▂▂▂▂▂
+                                .... . . . .................. ........ ....!............ .......
+growth=400,margin=20,assist=25  ▁▁▁▁▂▂▂▃▃▃▄▄▄▂▂▃▃▃▄▄▆▇█▇▅▅▅▆▆▆▂▂▃▃▃▄▄▄▂▃▃▃▆█▇▄▄▅▅▅▂▂▃▃▃▄▄▂▂▃▃▃▄▄
+                                .  ++      ..       +++.    ..      ..    +++   ..      .
+
+A full bar is 600.0 MiB, or an allocation rate of 1.5 GiB/s.
+Under each heap:  . collecting   + the program assists   ! the program is stalled
+```
+
+| Limit | The figure that may be at most that |
+|-|-|
+| `memory=SIZE` | peak memory |
+| `lost=PERCENT` | lost time, as a percentage of elapsed time |
+| `delay=TIME` | the most time lost in any window of consecutive steps, or in the whole trace if that's shorter |
+| `scanning=PERCENT` | the scan times of all the collections that started, each counted whole, as a percentage of the useful work |
+| `recovery=TIME` | the slowest recovery. It's missed if any burst has none, and met if there are no bursts |
+
+`--budget` may be repeated, and all its limits apply, to the exact figures. Percents have up to four
+decimal places, and `%` is optional. `--window 100ms` is the window's length, in whole milliseconds
+from 1ms to 60s. At 1ms, delay is the longest pause. A scan time is the collection's live data at the
+scan speed, rounded up to a microsecond.
+
+Of the settings that meet every limit, the choice has the least peak memory, then the least lost time,
+and then comes first. Without `--search`, it's one of the compared settings. With it, these 120
+combinations are tried after them, and one is shown only if it's the choice:
+
+- `growth` 25, 50, 100, 150, 200 or 400
+- `margin` 20, 100, 300 or 1000
+- `assist` 0, 10, 25, 50 or 90
+
+If there's still no choice, the summary tries them all again at 125, 150, 200, 300 and 400 percent of
+the ceiling, up to 64 PiB, and names the first that helps. The exit code is 4 even so. With
+`--ceiling 400MiB`, the search above says:
+
+```
+No setting tried meets the budget.
+With --ceiling 629145600 (600.0 MiB), choose growth=400,margin=20,assist=25
+```
+
+**The search isn't exhaustive.** A setting between or beyond these, or with another `trigger` or
+`gain`, may do better, or meet a budget that none of these does. A ceiling between two that were tried
+may be enough. **The choice fits only the given trace,** and may miss the budget on any other.
+
+A search costs about 20 times as much as comparing the six presets, or 15 to 20 seconds for each hour
+of a trace. Each higher ceiling costs as much again, so one that finds nothing takes up to two minutes
+for each hour. It plays 20 settings at a time, and each needs up to 1 MB for a 60s window and about
+60 bytes for each burst.
 
 ## The two files
 Each row of the trace is a stretch of the program's running time, in whole milliseconds, over which
@@ -141,6 +221,16 @@ They hold for every trace, machine and setting. src/demand.stet says what a trac
 - **Recovery.** Given when a burst ended and the collections that followed it, its recovery is the one
   that rules 2 to 4 above give. It's 0 if none of them is late. One above 0 ends exactly where a late
   collection ends, and the next collection is on time. src/lateness.stet has the rule.
+- **A budget's figures.** The total scan time is that of every collection that started. Given what
+  each step lost, the delay is that of the worst window. Given each burst's recovery, the figure is the
+  slowest, or none if any has none.
+- **The choice.** The settings tried are the given ones, and then the search's list. Given their
+  figures, the choice meets every limit exactly, none of them is a better choice, and there's no choice
+  only if none meets the budget. Just then the exit code is 4. The choice is among the settings that
+  the views are given, and no other of the search's is. A setting that's named for a higher ceiling is
+  the choice among those tried there, and no other ceiling that was tried has one.
+
+Only tested:
 
 - Reading the files, the options and a setting's knobs, that every row is taken once and in order,
   and matching each kind's name with its lifetimes.
@@ -148,11 +238,14 @@ They hold for every trace, machine and setting. src/demand.stet says what a trac
   was needed, and whether a collection overran its goal.
 - Finding the bursts, when each ended and which collections followed it, and that there's no recovery
   from one that lasts to the trace's end.
-- The slowest recovery, the longest pause and the winners.
+- The table's slowest recovery, the longest pause and the winners.
+- Reading a budget, that the search's list and its ceilings are those above, which limits a setting is
+  said to miss, and that each step's loss and each setting's figures reach the budget.
+- That a budget changes no figure, and that the choice meets the budget when it's run alone.
 - All that's printed, including the chart and the rows of the two detailed views.
 
 For those, all three views are compared in full with a slow model (src/model.tests), on drawn traces
-of up to 200 steps. That model has the same rules, so it can't show that a real collector keeps them.
+of up to 200 steps, or 60 for a search. That model has the same rules, so it can't show that a real collector keeps them.
 Live data is also compared with what exact, even rates would give, and each recovery with the
 collections of its run.
 

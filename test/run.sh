@@ -24,9 +24,16 @@ compare() { "$PROGRAM" "$examples/trace.csv" "$examples/lifetimes.csv" --scan 40
 expect_exit 0 compare --ceiling 400MiB
 expect_text out 'Least lost time'
 
-# The report in README.md is the one that its command prints.
+# The reports in README.md are the ones that their commands print.
 expect_exit 0 compare --ceiling 400MiB --try default --try fixed --try roomy,gain=100
-sed -n '/^Trace  /,/^Under each heap/p' "$examples/../README.md" | diff - out
+mv out reports
+search() { compare --try default --try unaided --budget lost=2%,delay=40ms --search "$@"; }
+expect_exit 0 search --ceiling 600MiB
+cat out >> reports
+sed -n '/^Trace  /,/^Under each heap/p' "$examples/../README.md" | diff - reports
+
+expect_exit 4 search --ceiling 400MiB
+expect_text "$examples/../README.md" "$(grep '^With --ceiling' out || echo 'no higher ceiling')"
 
 expect_exit 1 compare --ceiling 150MiB
 expect_text out 'No tuning can help'
