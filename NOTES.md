@@ -1,7 +1,10 @@
 # Notes
 
 ## Open questions
-None.
+- What should the timer do when a collection is still running? `--every` is to start one at each
+  multiple, but only one runs at a time (rule 3). For now that multiple is skipped, so a timed
+  collection only ever starts at a multiple. It could be put off until the running one ends instead.
+  That would free an idle program's garbage sooner, at the cost of more scanning.
 
 ## Rules that must always hold
 1. Every byte allocated is live, unreclaimed or freed, exactly, and the bytes allocated are the
@@ -23,6 +26,8 @@ None.
 11. No setting tried at that ceiling is a better choice, and "No setting tried meets the budget"
     appears only when that's true.
 12. A budget never changes a setting's figures.
+13. A timed collection never changes the trigger's position.
+14. The timer never changes live data, or whether tuning can help.
 
 ## Other rules
 The owner has decided these:
@@ -42,15 +47,18 @@ And these were chosen here:
   each part is then spread over the row's steps. A byte is allocated in the step that completes it.
 - What's rounded to whole bytes is a kind's total so far, so a small share adds up over many rows.
 - A step goes in this order: objects die, a collection starts if the allocation would pass the
-  trigger, the program stalls if it must, allocates, works and assists, and a finished scan frees.
+  trigger or the timer is due, the program stalls if it must, allocates, works and assists, and a
+  finished scan frees.
 - Freeing takes no time. An assisting program scans as fast as the collector, and a stalled one
   only waits.
 - The goal is at least 4 MiB, unless the ceiling is lower, and is never above the ceiling.
 - No scanning is due in the first quarter of the runway, and then it falls due evenly as the runway
   is used. All of it is due once another step like the latest would pass the goal. A step that
   allocates nothing never assists.
-- Only allocation past the trigger, or a heap that's already past it, starts a collection. There's no
-  timer, so a program that goes idle after a burst may never recover.
+- Without `--every`, only allocation past the trigger, or a heap that's already past it, starts a
+  collection. So a program that goes idle after a burst may never recover.
+- The timer skips a multiple if a collection is running as that step begins, even one that ends in it.
+- A collection that starts just before a multiple doesn't put the timer back.
 - Fast rows are one burst only if they're adjacent.
 - Each burst is judged by itself, so a setting can recover from a later one and not from an earlier.
 - A recovery of 0 counts as a recovery, in the table and for the winner.
