@@ -43,6 +43,16 @@ pub fn Pacer.learn(edit self, live: Size, runway_needed: i128) {
   goal = goal_for(live, @setting.growth, @ceiling)
   error = ideal_position(goal - live, runway_needed, @setting.margin) - @position
   @position += error * @setting.gain / 100
+  @plan(live)
+}
+
+// Sets the goal from the live data that the last collection found. The trigger keeps its position
+// between the two.
+pub fn Pacer.plan(edit self, live: Size) {
+  require live <= @ceiling
+  claim @ceiling == old @ceiling and @setting == old @setting
+
+  goal = goal_for(live, @setting.growth, @ceiling)
   @trigger = between(live, goal, @position)
   @goal = goal
 }

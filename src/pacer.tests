@@ -34,6 +34,14 @@ test "the trigger settles where a steady program needs it" {
   expect (pacer.trigger - 140 * mb).abs() < 1000
 }
 
+test "a plan moves the goal, and the trigger stays as far along as it had learned to be" {
+  var pacer = taught("trigger=80,margin=0,gain=100", 60)
+  pacer.plan(10 * mb)
+  expect (pacer.trigger, pacer.goal) == (14 * mb, 20 * mb)
+  pacer.plan(100 * mb)
+  expect pacer == taught("trigger=80,margin=0,gain=100", 60)
+}
+
 // A scan of 30 ms with a runway of 400 bytes, so that 100 us fall due with each of the last 300.
 fn assist(knobs: Str, scan_left: Micros, runway_left: Size, allocating: Size = 10) -> Micros {
   progress = Progress { scan_time: 30_000, scan_left, runway: 400, runway_left }
