@@ -4,6 +4,7 @@
 // frees what was dead at that time.
 import ./heap { Ledger }
 import ./pacer { Pacer, Progress }
+import ./population { StepCount }
 import ./setting { Setting }
 import ./units { Micros, step_micros }
 
@@ -14,6 +15,11 @@ pub data Machine {
   scan_speed: ScanSpeed,  // bytes per second, for the collector and for an assist alike
   ceiling: Size,
   pause_micros: PauseMicros,  // how long the program stops when a collection starts
+  timer: StepCount? = none,   // a collection also starts at each multiple of this many steps
+}
+
+fn Machine.is_timer_due(self, step: Size) -> Bool {
+  @timer is some(period) and step > 0 and step % period == 0
 }
 
 // Time in which the program did no useful work.
@@ -36,6 +42,7 @@ pub data Collection {
   assisted: Micros = 0,
   stalled: Micros = 0,
   freed: Size = 0,
+  is_timed: Bool = false,  // the timer started it, and the trigger wouldn't have
 }
 
 // A collection started in time if it ended within its goal and never held the program up.
@@ -275,6 +282,8 @@ pub fn Runtime.step(edit self, died: Size, born: Size) -> Tick {
     running.collection.demand += born
   } else if @pacer.is_collection_due(@ledger.used(), born) {
     @start_collection(born)
+  } else if @machine.is_timer_due(@steps) {
+    @start_collection(born, is_timed: true)
   }
 
   if not @has_room(born) { finished.push(@stall()) }
@@ -300,7 +309,7 @@ pub fn Runtime.step(edit self, died: Size, born: Size) -> Tick {
 
 fn Runtime.has_room(self, bytes: Size) -> Bool { @ledger.used() + bytes <= @machine.ceiling }
 
-fn Runtime.start_collection(edit self, demand: Size) {
+fn Runtime.start_collection(edit self, demand: Size, is_timed: Bool = false) {
   proved require @running is none
 
   speed = @machine.scan_speed
@@ -315,6 +324,7 @@ fn Runtime.start_collection(edit self, demand: Size) {
     scan_time,
     peak: @ledger.used(),
     demand,
+    is_timed,
   }
 
   @ledger.start_collection()
@@ -377,6 +387,13 @@ fn Runtime.finish_collection(edit self) -> Collection {
 
   if collection.is_late() { @finished_late += 1 }
   @finished = proof_only(@finished + [collection])
-  @pacer.learn(collection.live, collection.runway_needed())
+
+  // A quiet moment says nothing about the runway that a busy one needs.
+  if collection.is_timed {
+    @pacer.plan(collection.live)
+  } else {
+    @pacer.learn(collection.live, collection.runway_needed())
+  }
+
   collection
 }

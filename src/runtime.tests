@@ -95,3 +95,53 @@ test "an idle program isn't collected again and again" {
   for _ in 0..100 { _ = runtime.step(0, 0) }
   expect runtime.ledger.collections_finished == 2 and runtime.ledger.condemned is none
 }
+
+// Plays steps of bytes that die and are born. Returns where each collection that ended had started,
+// and whether it was timed.
+fn starts(timer: StepCount, knobs: Str, steps: [(Size, Size)]) -> List<(Size, Bool)> {
+  var runtime = Runtime.new(Machine { ..small, timer }, setting.parse(knobs))
+  var finished = List<Collection>()
+  for (died, born) in steps { finished.extend(runtime.step(died, born).finished) }
+  finished.map(collection => (collection.start_step, collection.is_timed))
+}
+
+fn idle(steps: Size) -> List<(Size, Size)> { List.filled(steps, (0, 0)) }
+
+test "the timer collects even an empty heap at each multiple, but not at either end" {
+  expect starts(3, "default", idle(9)) == [(3, true), (6, true)]
+  expect starts(1, "default", idle(3)) == [(1, true), (2, true)]
+  expect starts(each(9, 10), "default", idle(9)) == []
+}
+
+test "a collection at a multiple is timed only if the trigger isn't passed" {
+  expect starts(2, "trigger=70", [(0, 100), (0, 0), (0, 600)]) == [(2, true)]
+  expect starts(2, "trigger=70", [(0, 100), (0, 0), (0, 601)]) == [(2, false)]
+}
+
+test "a collection just before a multiple doesn't put the timer back" {
+  expect starts(3, "trigger=70", [(0, 700), (700, 0), (0, 1), (0, 0)]) == [(2, false), (3, true)]
+}
+
+test "the timer skips a multiple at which a collection is running" {
+  // Each takes four steps, so the first ends in step 6, and the second in step 12.
+  expect starts(3, "default", [(0, 400)] + idle(13)) == [(3, true), (9, true)]
+
+  // The trigger's is running in step 4, and isn't timed for that.
+  expect starts(4, "trigger=70", [(0, 700), (300, 0), (0, 10)] + idle(10))
+    == [(2, false), (8, true)]
+}
+
+test "a collection that makes room after a timed one isn't timed, even at a multiple" {
+  steps: List<(Size, Size)> = [(0, 400), (0, 0), (0, 0), (0, 0), (300, 800)]
+  expect starts(2, "assist=0", steps) == [(2, true), (4, false)]
+}
+
+test "a timed collection frees what died in its step, and leaves the trigger's position" {
+  var runtime = Runtime.new(Machine { ..small, timer: 1 }, setting.parse("trigger=50,gain=100"))
+  _ = runtime.step(0, 400)
+
+  tick = runtime.step(300, 20)
+  [collection] = tick.finished else panic("100 bytes take one step")
+  expect (collection.live, collection.freed, tick.lost) == (100, 300, Lost { paused: 50 })
+  expect runtime.pacer.trigger == 550
+}

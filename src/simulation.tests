@@ -102,14 +102,15 @@ test "whatever the setting, collections take turns and scan no faster than they 
   slack: u16,
   scan_speed: runtime.ScanSpeed,
   pause_micros: runtime.PauseMicros,
+  timer: Few?,
   setting: Setting,
 ) {
   workload = generated_trace(rows, scale)
   ceiling = (live_by_step(workload).max() else 0) + (Int(slack) << scale)
   var collections = List<Collection>()
-  simulation = simulate(workload, Machine { scan_speed, ceiling, pause_micros }, [setting], now => {
-    collections.extend(now.runs[0].tick.finished)
-  })
+  given = Machine { scan_speed, ceiling, pause_micros, timer }
+  simulation =
+    simulate(workload, given, [setting], now => { collections.extend(now.runs[0].tick.finished) })
 
   expect simulation.first_excess is none
   expect collections.sum(each => each.freed) == simulation.runs[0].runtime.ledger.freed
