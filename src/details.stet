@@ -40,6 +40,7 @@ fn timing(collection: Collection) -> Str {
 }
 
 fn collection_row(collection: Collection, note: Str) -> List<Text> {
+  cause = if collection.is_timed { " (timer)" } else { "" }
   [
     position_text(collection.start_step),
     size_text(collection.live),
@@ -50,7 +51,7 @@ fn collection_row(collection: Collection, note: Str) -> List<Text> {
     time_text(collection.assisted),
     time_text(collection.stalled),
     size_text(collection.freed),
-    note,
+    "{note}{cause}",
   ]
 }
 

@@ -11,6 +11,7 @@ import ./comparison { Scenario }
 import ./demand
 import ./details
 import ./lifetimes
+import ./population { StepCount }
 import ./runtime { Machine }
 import ./setting { Setting }
 import ./summary
@@ -22,6 +23,9 @@ type Pause = Duration where it >= 0s, "can't be negative"
 
 type Window = Duration
   where 1ms <= it <= 60s and it.micros() % 1000 == 0, "must be whole milliseconds from 1ms to 60s"
+
+type Period = Duration
+  where it >= 1ms and it.micros() % 1000 == 0, "must be whole milliseconds, and at least 1ms"
 
 type View = summary | collections | steps
 
@@ -40,6 +44,7 @@ data Options {
   scan: PositiveSize,  // how much the collector scans in a second, such as 500MiB
   ceiling: PositiveSize,  // the most memory that the heap may take
   pause: Pause = 100us,  // how long a collection's start stops the program, in whole microseconds
+  period: Period?,  // also start a collection at each multiple of this, in whole milliseconds
   settings: List<Text>,  // a setting to compare, such as lean or growth=50,gain=100
   burst: ByteSize?,  // a burst allocates more than this in a second (twice the median by default)
   view: View = :summary,  // what to print
@@ -56,6 +61,7 @@ Options is cli.Cli {
   scan as "--scan SIZE",
   ceiling as "--ceiling SIZE",
   pause as "--pause TIME",
+  period as "--every TIME",
   settings as "--try SETTING",
   burst as "--burst SIZE",
   view as "--view",
@@ -113,6 +119,7 @@ fn read_scenario(options: Options) -> Scenario {
     scan_speed: options.scan.bytes,
     ceiling: options.ceiling.bytes,
     pause_micros: options.pause.micros(),
+    timer: options.period.map(period => StepCount(period.ms())),
   }
 
   threshold = if options.burst is some(size) {

@@ -28,10 +28,12 @@ pub fn report(scenario: Scenario, findings: Findings) -> Text {
 fn inputs(scenario: Scenario, peak_live: Size) -> Text {
   workload = scenario.workload
   machine = scenario.machine
+  timer = machine.timer.map(period => "Timer    every {position_text(period)}\n") else ""
   "Trace    {position_text(workload.steps)} of work, {size_text(workload.bytes)} allocated, "
     + "at most {size_text(peak_live)} live\n"
     + "Machine  {size_text(machine.ceiling)} ceiling, scans {size_text(machine.scan_speed)}/s, "
     + "pauses {time_text(machine.pause_micros)} for each collection\n"
+    + timer
     + "Bursts   {burst_list(scenario.bursts)}\n"
 }
 
