@@ -31,6 +31,7 @@ pub data Case {
   pause: Int,
   burst: Int?,
   settings: List<Knobs>,
+  timer: Int?,  // in steps
   limits: Limits? = none,
   searches: Bool = false,
 }
@@ -81,6 +82,7 @@ pub fn draw(seed: u32) -> Case {
     pause: one_of(edit rng, [0, 70, 1500]),
     burst: if rng.chance(0.3) { unit * one_of(edit rng, [1000, 2000]) } else { none },
     settings: List.filled_by(rng.between(1, 3), _ => draw_knobs(edit rng)),
+    timer: if rng.chance(0.5) { one_of(edit rng, [1, 2, 5, 7, 20, 50]) } else { none },
   }
 }
 
@@ -111,6 +113,7 @@ pub fn Case.lifetimes_csv(self) -> Text {
 pub fn Case.arguments(self) -> Text {
   var text = "trace lifetimes --scan {@scan_speed} --ceiling {@ceiling} --pause {@pause}us"
   if @burst is some(rate) { text += " --burst {rate}" }
+  if @timer is some(period) { text += " --every {period}ms" }
   for knobs in @settings { text += " --try {knobs.name()}" }
   if @limits is some(limits) { text += limits.arguments() }
   if @searches { text += " --search" }

@@ -18,6 +18,7 @@ fn scenario_of(case: Case) -> Scenario {
       scan_speed: case.scan_speed,
       ceiling: case.ceiling,
       pause_micros: case.pause,
+      timer: case.timer.map(period => StepCount(period)),
     },
     bursts: model.bursts(case).map(((start, end)) => Burst { start, end }),
   }

@@ -58,6 +58,7 @@ pub data Cycle {
   has_overrun: Bool,
   freed: Int = 0,
   ended: Int? = none,
+  is_timed: Bool,
 }
 
 pub fn Cycle.runway(self) -> Int { max(@goal - @heap, 0) }
@@ -93,6 +94,7 @@ data World {
   case: Case,
   knobs: Knobs,
   position: Int,  // the trigger's, in millionths
+  alarm: Int?,    // the timer's next step
   objects: List<Object> = [],
   running: Cycle? = none,
   now: Step = Step {},
@@ -100,7 +102,7 @@ data World {
 }
 
 pub fn play(case: Case, knobs: Knobs) -> Outcome {
-  var world = World { case, knobs, position: knobs.trigger * 10_000 }
+  var world = World { case, knobs, position: knobs.trigger * 10_000, alarm: case.timer }
   world.plan(0)
   for objects in objects_by_step(case) { world.step(objects) }
   if world.running is some(cycle) { world.outcome.cycles.push(cycle) }
@@ -117,7 +119,12 @@ fn World.step(edit self, objects: [Object]) {
   born = bytes_of(objects)
   @now = Step { ..@now, paused: 0, assisted: 0, stalled: 0, has_collected: @running is not none }
   if edit @running is some(cycle) { cycle.births.push(born) }
-  if @running is none and @heap() + born > @now.trigger { @start(born) }
+  rings = @alarm == @outcome.steps.size
+  if rings {
+    @alarm = @case.timer.map(period => @outcome.steps.size + period)
+  }
+
+  if @running is none and (rings or @heap() + born > @now.trigger) { @start(born) }
 
   while @heap() + born > @case.ceiling {
     if @running is none { @start(born) }
@@ -171,6 +178,7 @@ fn World.start(edit self, born: Int) {
     scan_time: (@live() * 1_000_000).ceil_div(@case.scan_speed),
     births: [born],
     has_overrun: @heap() > @now.goal,
+    is_timed: @heap() + born <= @now.trigger,
   }
 
   @now.has_collected = true
@@ -189,7 +197,7 @@ fn World.finish(edit self) {
   headroom = @goal_for(cycle.live) - cycle.live
   spare = headroom - cycle.needed() * (100 + @knobs.margin) / 100
   ideal = if spare > 0 { spare * 1_000_000 / headroom } else { 0 }
-  @position += (ideal - @position) * @knobs.gain / 100
+  if not cycle.is_timed { @position += (ideal - @position) * @knobs.gain / 100 }
   @plan(cycle.live)
 }
 
@@ -280,4 +288,27 @@ test "the drawn cases reach each kind of step and collection" {
   expect outcomes.any(outcome => {
     outcome.cycles.count(cycle => cycle.stalled > 0) > outcome.steps.count(step => step.stalled > 0)
   })
+}
+
+test "the drawn cases reach each way that the timer meets the collector" {
+  var seen = Set<Text>()
+  for case in List.filled_by(60, seed => cases.draw(u32(seed))).filter(fits) {
+    period = case.timer else continue
+    for knobs in case.settings {
+      Outcome { steps, cycles } = play(case, knobs)
+      if steps.size % period == 0 { seen.add("at the trace's end") }
+      for cycle in cycles {
+        if cycle.start_step % period + cycle.births.size > period { seen.add("skipped") }
+        if cycle.is_timed {
+          seen.add(if cycle.is_on_time() { "on time" } else { "late" })
+          if cycle.stalled > 0 { seen.add("stalled") }
+          if cycle.ended is none { seen.add("unfinished") }
+        } else if cycle.start_step > 0 and cycle.start_step % period == 0 {
+          seen.add("past the trigger")
+        }
+      }
+    }
+  }
+
+  expect seen.size == 7
 }

@@ -46,7 +46,7 @@ fn listing(outcome: Outcome) -> Text {
       time_text(cycle.assisted),
       time_text(cycle.stalled),
       size_text(cycle.freed),
-      timing(cycle),
+      if cycle.is_timed { "{timing(cycle)} (timer)" } else { timing(cycle) },
     ])
   }
 
@@ -150,10 +150,16 @@ fn inputs(case: Case) -> Text {
     else => model.bursts(case).map(span).join(", ")
   }
 
+  timer: Text = if case.timer is some(period) {
+    "Timer    every {position_text(period)}\n"
+  } else {
+    ""
+  }
+
   "Trace    {position_text(live.size)} of work, {size_text(case.rows.sum(row => row.bytes))} allocated, "
     + "at most {size_text(most(live))} live\n"
     + "Machine  {size_text(case.ceiling)} ceiling, scans {size_text(case.scan_speed)}/s, "
-    + "pauses {time_text(case.pause)} for each collection\nBursts   {bursts}\n"
+    + "pauses {time_text(case.pause)} for each collection\n{timer}Bursts   {bursts}\n"
 }
 
 data Run { name: Text, outcome: Outcome, peak: Int, lost: Int, recoveries: List<Int> }
