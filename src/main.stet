@@ -178,6 +178,7 @@ fn run(options: Options) -> u8 {
       and scenario.machine.scan_speed == options.scan.bytes
       and scenario.machine.ceiling == options.ceiling.bytes
       and scenario.machine.pause_micros == options.pause.micros()
+      and scenario.machine.timer == options.period.map(period => period.ms())
   }
 
   // The view that was asked for is given those findings.

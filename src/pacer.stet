@@ -17,7 +17,7 @@ pub type Pacer {
   pub readonly ceiling: Size,
   pub readonly goal: Size,
   pub readonly trigger: Size,
-  position: Millionths,  // where the trigger is, from the live data to the goal
+  pub readonly position: Millionths,  // where the trigger is, from the live data to the goal
 }
   // A collection is always due before memory runs out.
   claim @trigger <= @goal <= @ceiling
@@ -34,11 +34,18 @@ pub fn Pacer.is_collection_due(self, heap: Size, allocating: Size) -> Bool {
   heap + allocating > @trigger
 }
 
+// The goal is the one for this live data, and the trigger is at its position between the two.
+pub spec fn Pacer.is_planned_for(self, live: Int) -> Bool {
+  @goal == min(max(live + live * @setting.growth / 100, least_goal), @ceiling)
+    and @trigger == live + (@goal - live) * @position / million
+}
+
 // Plans the next collection, from the live data that the last one found and the runway that it
 // would have needed to finish without help.
 pub fn Pacer.learn(edit self, live: Size, runway_needed: i128) {
   require live <= @ceiling and runway_needed >= 0
   claim @ceiling == old @ceiling and @setting == old @setting
+  claim @is_planned_for(live)
 
   goal = goal_for(live, @setting.growth, @ceiling)
   error = ideal_position(goal - live, runway_needed, @setting.margin) - @position
@@ -51,6 +58,7 @@ pub fn Pacer.learn(edit self, live: Size, runway_needed: i128) {
 pub fn Pacer.plan(edit self, live: Size) {
   require live <= @ceiling
   claim @ceiling == old @ceiling and @setting == old @setting
+  claim @position == old @position and @is_planned_for(live)
 
   goal = goal_for(live, @setting.growth, @ceiling)
   @trigger = between(live, goal, @position)

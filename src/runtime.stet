@@ -243,6 +243,37 @@ pub fn Runtime.step(edit self, died: Size, born: Size) -> Tick {
       == (old @ledger).used() - @finished[old @finished.size..at].sum(earlier => earlier.freed)
   }
 
+  // If none is running, one starts just when the trigger is passed or the step is one of the
+  // timer's.
+  spec is_past_trigger = (old @ledger).used() + born > (old @pacer).trigger
+  spec is_multiple =
+    (old @machine).timer is some(period) and old @steps >= period and old @steps % period == 0
+  claim if old @running is none {
+    (@ledger.collections_started > old @ledger.collections_started)
+      == (is_past_trigger or is_multiple)
+  }
+
+  // It's timed just if the trigger isn't passed, and it stays what it was when it started.
+  claim every collection in @collections()[old @ledger.collections_started..] {
+    collection.is_timed == (old @running is none and is_multiple and not is_past_trigger)
+  }
+
+  claim if old @running is some(running) {
+    @collections()[old @finished.size].is_timed == running.collection.is_timed
+  }
+
+  // The timer doesn't start a second collection while one is running, or keep it for later.
+  claim if old @running is not none and not is_past_trigger {
+    @ledger.collections_started == old @ledger.collections_started
+  }
+
+  // Only the end of a collection that isn't timed moves the trigger's position.
+  claim if result.finished.all(collection => collection.is_timed) {
+    @pacer.position == old @pacer.position
+  }
+
+  claim if result.finished.last() is some(last) { @pacer.is_planned_for(last.live) }
+
   // The program stalls only when its allocation doesn't fit.
   spec fits = (old @ledger).used() + born <= (old @machine).ceiling
   claim if fits { result.lost.stalled == 0 }
@@ -377,6 +408,9 @@ inline fn Runtime.work(edit self, born: Size) {
 
 fn Runtime.finish_collection(edit self) -> Collection {
   proved require @running is some(running) and running.scan_left <= 0
+
+  // A timed collection never changes the trigger's position.
+  claim if result.is_timed { @pacer.position == old @pacer.position }
 
   running = @running.take() else panic("a collection is running")
   collection = Collection {
