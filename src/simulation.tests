@@ -70,6 +70,35 @@ test "live data, and the verdict on it, match a slow model" (rows: Rows, ceiling
   expect simulation.first_excess == expected.find_where(bytes => bytes > ceiling)
 }
 
+test "the timer changes neither live data nor the verdict" (rows: Rows, ceiling: u16, timer: Few) {
+  workload = generated_trace(rows, 0)
+  expected = live_by_step(workload)
+  simulation = simulate(workload, Machine { ..machine(ceiling), timer }, setting.presets, now => {
+    if now.first_excess is none {
+      expect now.runs.all(run => run.runtime.ledger.live == expected[now.population.now - 1])
+    }
+  })
+
+  expect simulation.first_excess == expected.find_where(bytes => bytes > ceiling)
+}
+
+test "with a timer, a program that goes idle loses its garbage and keeps what it had learned" (
+  rows: Rows,
+  timer: Few,
+  setting: Setting,
+) {
+  // Nothing outlives 50 steps but the cache, and a scan takes at most 53.
+  busy = rows.map(row => "{row.steps}ms,{row.bytes},{row.kind}\n").join("")
+  given = Machine { scan_speed: 10_000_000, ceiling: 1 << 20, pause_micros: 10, timer }
+  [sooner, later] = ["300ms", "900ms"].map(idle => {
+    simulate(trace("{busy}{idle},0,"), given, [setting], _ => {}).runs[0].runtime
+  }) else panic("there are two")
+
+  expect sooner.ledger.unreclaimed == 0
+  expect later.pacer == sooner.pacer
+  expect later.ledger.collections_started > sooner.ledger.collections_started
+}
+
 // What would be live after this many steps if bytes could be divided, with each batch's part
 // rounded down and then up. It knows nothing of which steps get the odd bytes.
 fn live_at_even_rates(workload: Workload, now: Int) -> (Int, Int) {

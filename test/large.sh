@@ -25,16 +25,25 @@ gcpace --try unaided --view collections > collections
 grep -q 'LATE, STALLED' collections
 
 # Checks the rules on every step, from the printed numbers alone.
+check_steps() {
+  awk -F, -v total="$total" '
+    function fail(rule) { print "line " NR ": " rule; failed = 1; exit 1 }
+    NR == 1 { next }
+    $4 != $5 + $6 + $7 { fail("bytes are missing") }
+    $8 > 400000000 { fail("the heap is over the ceiling") }
+    $3 != clock + 1000 + $12 + $13 + $14 { fail("time is missing") }
+    { clock = $3; allocated = $4 }
+    END { if (!failed && (NR != 601001 || allocated != total)) fail("the trace was cut short") }
+  ' "$1"
+}
+
 gcpace --try unaided --view steps > steps.csv
-awk -F, -v total="$total" '
-  function fail(rule) { print "line " NR ": " rule; failed = 1; exit 1 }
-  NR == 1 { next }
-  $4 != $5 + $6 + $7 { fail("bytes are missing") }
-  $8 > 400000000 { fail("the heap is over the ceiling") }
-  $3 != clock + 1000 + $12 + $13 + $14 { fail("time is missing") }
-  { clock = $3; allocated = $4 }
-  END { if (!failed && (NR != 601001 || allocated != total)) fail("the trace was cut short") }
-' steps.csv
+check_steps steps.csv
+
+# The shortest timer is due in every step, mostly while a collection runs. Live data stays the same.
+gcpace --try unaided --view steps --every 1ms > timed.csv
+check_steps timed.csv
+[ "$(cut -d, -f5 timed.csv | cksum)" = "$(cut -d, -f5 steps.csv | cksum)" ]
 
 # The longest window slides over the whole trace, for each of the search's settings.
 gcpace --budget lost=50%,delay=60s --window 60s --search > summary
@@ -51,3 +60,8 @@ lifetimes=scratch.csv
 
 gcpace --try growth=0 > summary
 grep -q '^growth=0 .* 300000 of 300000  *never$' summary
+
+# With nothing to scan, the shortest timer collects in every step but the first.
+printf 'duration,bytes,kind\n10m,0,\n' > trace.csv
+gcpace --try default --every 1ms > summary
+grep -q '^default .* 0 of 599999 ' summary
