@@ -41,6 +41,7 @@ Under each heap:  . collecting   + the program assists   ! the program is stalle
   needed, and then where the time and the bytes went.
 - `--view steps` prints every millisecond as CSV, for plotting.
 - `--pause 100us` is how long the program stops when a collection starts.
+- `--every 2s` also starts a collection on a timer.
 - `--burst 300MiB` makes a burst whatever allocates more than that in a second. Otherwise it's
   whatever allocates at more than twice the trace's median rate.
 
@@ -131,6 +132,46 @@ of a trace. Each higher ceiling costs as much again, so one that finds nothing t
 for each hour. It plays 20 settings at a time, and each needs up to 1 MB for a 60s window and about
 60 bytes for each burst.
 
+## Collecting on a timer
+Only allocation starts a collection, so a program that goes idle keeps its garbage. In
+examples/idle.csv, `fixed` holds 156.6 MiB of it for ten seconds, and its recovery is `never`.
+`--every TIME` also starts one at each multiple of TIME, however small the heap is:
+
+```
+$ out/gcpace examples/idle.csv examples/lifetimes.csv --scan 400MiB --ceiling 600MiB \
+    --try fixed --burst 300MiB --every 2s
+Trace    16.000 s of work, 1000.0 MiB allocated, at most 181.6 MiB live
+Machine  600.0 MiB ceiling, scans 400.0 MiB/s, pauses 100 us for each collection
+Timer    every 2.000 s
+Bursts   5.000 s to 5.600 s
+
+Setting  Peak memory        Lost time  Stalled  Longest pause      Late  Recovery
+fixed      402.6 MiB  844.0 ms (5.0%)        0         1.0 ms  16 of 23  155.0 ms
+
+            0                                                       16.000 s
+allocation  ▁▁▁▁▁▁▁▁▁▁▁▁▁▁▁▁▁▁▁▁███
+live data   ▁▁▁▁▁▁▁▁▁▁▁▁▁▁▁▁▁▁▁▁▂▃▃▂▁▁▁▁▁▁▁▁▁▁▁▁▁▁▁▁▁▁▁▁▁▁▁▁▁▁▁▁▁▁▁▁▁▁▁▁▁▁▁▁
+fixed       ▁▁▁▁▂▂▂▂▂▂▂▂▂▂▂▂▂▂▂▂▄▅▆▆▄▁▁▁▁▁▁▁▁▁▁▁▁▁▁▁▁▁▁▁▁▁▁▁▁▁▁▁▁▁▁▁▁▁▁▁▁▁▁▁
+            ++ + + +. + ++ +. + +++..       .       .       .       .
+
+A full bar is 600.0 MiB, or an allocation rate of 900.0 MiB/s.
+Under each heap:  . collecting   + the program assists   ! the program is stalled
+```
+
+TIME is a whole number of milliseconds, at least 1ms, and goes by the trace's time. There's no
+collection for it at 0 or at the trace's very end. The timer applies to every setting, including those
+of a search, at every ceiling. **A multiple is skipped if a collection is still running,** since only
+one runs at a time.
+
+A collection is **timed** if the timer starts it in a step where the trigger isn't passed, and
+`--view collections` marks it `(timer)`. It counts in every figure like any other, and the goal is set
+from its live data. But the trigger keeps its position between the live data and the goal, whatever
+the gain, since a quiet moment says nothing about the runway that a busy one needs.
+
+A short timer can collect in every step, and then a run takes about three times as long.
+`--view collections` needs about 500 bytes for each collection that it lists, so with `--every 1ms` it
+can take 2 GB for each hour of a trace.
+
 ## The two files
 Each row of the trace is a stretch of the program's running time, in whole milliseconds, over which
 it allocates evenly. An idle row has 0 bytes, and needs no kind. `MB` is 1000², and `MiB` is 1024².
@@ -197,7 +238,7 @@ recovered.
 
 ## What's proved, and what's tested
 The proofs start from the rows as they were read, and end at the figures that the views are given.
-They hold for every trace, machine and setting. src/demand.stet says what a trace has live.
+They hold for every trace, machine, timer and setting. src/demand.stet says what a trace has live.
 
 - **Lifetimes.** A row's bytes get the lifetimes of its kind, and are spread evenly over its steps:
   any stretch of a row gets its share of each lifetime's bytes, to within a byte. However the rows
@@ -215,6 +256,11 @@ They hold for every trace, machine and setting. src/demand.stet says what a trac
   lasts as long as scanning the live data takes with any assists, or at most a step longer. Each is
   counted once, and is passed to the views once, with the step that ends it. If the program ever
   assisted or stalled, some collection counts as late.
+- **The timer.** If no collection is running, one starts just when the heap and the step's allocation
+  pass the trigger, or the step is a multiple of the timer other than 0. It's timed just if the trigger
+  isn't passed. The timer starts none while another is running. After every collection the goal is set
+  from its live data, and a timed one never changes the trigger's position. Live data and the verdict
+  are the trace's, as above, whatever the timer.
 - **Time.** Elapsed time is useful work plus pauses, assists and stalls, and none is negative. Each
   collection costs one pause. The program waits for a collection only if its allocation still
   doesn't fit, and then for just the rest of the scan. It assists no more than its setting allows.
@@ -234,8 +280,8 @@ Only tested:
 
 - Reading the files, the options and a setting's knobs, that every row is taken once and in order,
   and matching each kind's name with its lifetimes.
-- When a collection starts, how the goal and the trigger move, when an assist is due, the runway that
-  was needed, and whether a collection overran its goal.
+- The first goal and trigger, how far a collection that isn't timed moves the trigger's position, when
+  an assist is due, the runway that was needed, and whether a collection overran its goal.
 - Finding the bursts, when each ended and which collections followed it, and that there's no recovery
   from one that lasts to the trace's end.
 - The table's slowest recovery, the longest pause and the winners.

@@ -30,6 +30,8 @@ mv out reports
 search() { compare --try default --try unaided --budget lost=2%,delay=40ms --search "$@"; }
 expect_exit 0 search --ceiling 600MiB
 cat out >> reports
+"$PROGRAM" "$examples/idle.csv" "$examples/lifetimes.csv" --scan 400MiB --ceiling 600MiB \
+  --try fixed --burst 300MiB --every 2s >> reports
 sed -n '/^Trace  /,/^Under each heap/p' "$examples/../README.md" | diff - reports
 
 expect_exit 4 search --ceiling 400MiB
