@@ -262,9 +262,10 @@ pub fn Runtime.step(edit self, died: Size, born: Size) -> Tick {
     @collections()[old @finished.size].is_timed == running.collection.is_timed
   }
 
-  // The timer doesn't start a second collection while one is running, or keep it for later.
-  claim if old @running is not none and not is_past_trigger {
-    @ledger.collections_started == old @ledger.collections_started
+  // If one is running, the timer is skipped. Another starts only if that one can't make room.
+  claim if (old @ledger).condemned is some(garbage) {
+    (@ledger.collections_started > old @ledger.collections_started)
+      == ((old @ledger).used() - garbage + born > @machine.ceiling)
   }
 
   // Only the end of a collection that isn't timed moves the trigger's position.
@@ -272,7 +273,12 @@ pub fn Runtime.step(edit self, died: Size, born: Size) -> Tick {
     @pacer.position == old @pacer.position
   }
 
-  claim if result.finished.last() is some(last) { @pacer.is_planned_for(last.live) }
+  // The goal and the trigger change only when a collection ends.
+  claim if result.finished.last() is some(last) {
+    @pacer.is_planned_for(last.live)
+  } else {
+    @pacer == old @pacer
+  }
 
   // The program stalls only when its allocation doesn't fit.
   spec fits = (old @ledger).used() + born <= (old @machine).ceiling
@@ -411,6 +417,7 @@ fn Runtime.finish_collection(edit self) -> Collection {
 
   // A timed collection never changes the trigger's position.
   claim if result.is_timed { @pacer.position == old @pacer.position }
+  claim @pacer.is_planned_for(result.live)
 
   running = @running.take() else panic("a collection is running")
   collection = Collection {
