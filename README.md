@@ -237,64 +237,69 @@ program that never collects again after a late collection that outlasted the bur
 recovered.
 
 ## What's proved, and what's tested
-The proofs start from the rows as they were read, and end at the figures that the views are given.
-They hold for every trace, machine, timer and setting. src/demand.stet says what a trace has live.
+The proofs hold for every trace, machine, timer and setting. They cover the model, and not reading
+the input or printing the report. In all of them, lifetimes are rounded up to whole milliseconds.
+src/demand.stet defines a trace's live data, and src/lateness.stet defines recovery.
 
-- **Lifetimes.** A row's bytes get the lifetimes of its kind, and are spread evenly over its steps:
-  any stretch of a row gets its share of each lifetime's bytes, to within a byte. However the rows
-  are cut, each lifetime gets its percent of the kind's bytes so far, to within half a byte for each
-  lifetime that the kind has.
+Proved:
+
+- **Lifetimes.** A row's bytes get the lifetimes of its kind. Any stretch of a row gets its even share
+  of each lifetime's bytes, to within a byte. However the trace is split into rows, each lifetime gets
+  its percent of the kind's bytes so far, to within half a byte for each lifetime that the kind has.
 - **Bytes.** Bytes allocated equal live, unreclaimed and freed bytes exactly, and add up to the
-  trace's. Live bytes are never freed: at each step, they're just those of the trace whose lifetime
-  isn't over.
-- **The verdict** is that no tuning can help, with exit code 1, exactly when the trace's live data
-  exceeds the ceiling. The most live data, and the first step that doesn't fit, are exact. Otherwise
-  each setting that was given is scored, in order, on the whole trace and the machine that was given.
+  trace's. Live bytes are never freed: an object stays live for just its lifetime.
+- **The verdict** is that no tuning can help, with exit code 1, exactly when live data exceeds the
+  ceiling. The most live data, and the first step that doesn't fit, are exact. Otherwise each setting
+  that you gave is run, in order, on the whole trace and the machine that you gave.
 - **Memory.** A step's heap is what was there, plus what it allocated, less what was freed first.
-  The peak is the largest of those, and never exceeds the ceiling.
-- **Collections** never overlap. Each frees just what was dead when it started. After its pause, it
-  lasts as long as scanning the live data takes with any assists, or at most a step longer. Each is
-  counted once, and is passed to the views once, with the step that ends it. If the program ever
-  assisted or stalled, some collection counts as late.
-- **The timer.** If no collection is running, one starts just when the heap and the step's allocation
-  pass the trigger, or the step is a multiple of the timer other than 0. It's timed just if the trigger
-  isn't passed. The timer starts none while another is running. After every collection the goal is set
-  from its live data, and a timed one never changes the trigger's position. Live data and the verdict
-  are the trace's, as above, whatever the timer.
+  The peak is the largest heap of any step, and never exceeds the ceiling.
+- **Collections** never overlap, and each is counted once. Each frees just what was dead when it
+  started. After its pause, it lasts as long as scanning the live data takes with any assists, or at
+  most a step longer. When it ends, the goal is set from its live data. If the program ever assisted
+  or stalled, at least one collection counts as late.
+- **The timer.** If no collection is running, one starts exactly when the heap and the step's
+  allocation pass the trigger, or at a multiple of the timer other than 0. It's timed if, and only if,
+  the trigger isn't passed. The timer starts none while another is running. A timed collection never
+  changes the trigger's position between the live data and the goal. The timer never changes live data
+  or the verdict.
 - **Time.** Elapsed time is useful work plus pauses, assists and stalls, and none is negative. Each
-  collection costs one pause. The program waits for a collection only if its allocation still
-  doesn't fit, and then for just the rest of the scan. It assists no more than its setting allows.
-- **Recovery.** Given when a burst ended and the collections that followed it, its recovery is the one
-  that rules 2 to 4 above give. It's 0 if none of them is late. One above 0 ends exactly where a late
-  collection ends, and the next collection is on time. src/lateness.stet has the rule.
-- **A budget's figures.** The total scan time is that of every collection that started. Given what
+  collection costs one pause. The program stalls only if its allocation doesn't fit, and then for
+  just the rest of the scan. It assists no more than its setting allows.
+- **Recovery** follows rules 2 to 4 above, given when the burst ended, which collections followed it
+  and which of them were late. It's 0 if none was late. One above 0 ends exactly where a late
+  collection ends, and the next collection is on time.
+- **A budget's figures.** The total scan time includes every collection that started. Given what
   each step lost, the delay is that of the worst window. Given each burst's recovery, the figure is the
-  slowest, or none if any has none.
-- **The choice.** The settings tried are the given ones, and then the search's list. Given their
-  figures, the choice meets every limit exactly, none of them is a better choice, and there's no choice
-  only if none meets the budget. Just then the exit code is 4. The choice is among the settings that
-  the views are given, and no other of the search's is. A setting that's named for a higher ceiling is
-  the choice among those tried there, and no other ceiling that was tried has one.
+  slowest, and there's no figure if any burst has no recovery.
+- **The choice,** given each setting's figures. The settings tried are yours, and then any search's.
+  The choice meets every limit, and no setting tried is a better choice. If the live data fits, the
+  exit code is 4 exactly when no setting tried meets the budget.
+- **Higher ceilings,** given the figures likewise. A setting that the search finds at a higher ceiling
+  is the choice there, and no ceiling tried before it had one. If it finds nothing, no setting met the
+  budget at any ceiling that it tried.
 
 Only tested:
 
-- Reading the files, the options and a setting's knobs, that every row is taken once and in order,
-  and matching each kind's name with its lifetimes.
-- The first goal and trigger, how far a collection that isn't timed moves the trigger's position, when
-  an assist is due, the runway that was needed, and whether a collection overran its goal.
+- Reading the files, the options, a setting's knobs and a budget. That includes taking every row once
+  and in order, and matching each kind's name with its lifetimes.
+- The controller's tuning: the first goal and trigger, the runway that a collection needed, how far
+  one that isn't timed moves the trigger's position, and when an assist is due.
+- Which collections are late, and so the Late column and what recovery is worked out from.
 - Finding the bursts, when each ended and which collections followed it, and that there's no recovery
   from one that lasts to the trace's end.
 - The table's slowest recovery, the longest pause and the winners.
-- Reading a budget, that the search's list and its ceilings are those above, which limits a setting is
-  said to miss, and that each step's loss and each setting's figures reach the budget.
-- That a budget changes no figure, and that the choice meets the budget when it's run alone.
+- That the figures a budget judges are those of the setting's run, and which limits it's said to miss.
+  So it's also only tested that the choice meets the budget when it's run alone.
+- That a budget changes no figure.
+- That the search tries the 120 settings and the higher ceilings listed above, and that what it finds
+  at a higher ceiling is what the report names.
 - All that's printed, including the chart and the rows of the two detailed views.
 
-For those, all three views are compared in full with a slow model (src/model.tests), on drawn traces
-of up to 200 steps, or 60 for a search. That model has the same rules, so it can't show that a real collector keeps them.
-Live data is also compared with what exact, even rates would give, and each recovery with the
-collections of its run.
+For those, all three views are compared in full with a slow model (src/model.tests), on random traces
+of up to 200 steps, or 60 for a search. That model has the same rules, so it can't show that a real
+collector keeps them. Live data is also compared with what exact, even rates would give, and each
+recovery with the collections of its run.
 
-Checked at run time: overflow, indexes, and that rounding never makes a lifetime's share of a row
-negative. A failed check would stop the command, and no proof rules that out. They're tested with the
-largest sizes that are accepted.
+Checked at run time: overflow, indexes, and a few of the code's own assumptions, such as that rounding
+never makes a lifetime's share of a row negative. A failed check would stop the command, and no proof
+rules that out. They're tested with the largest sizes that are accepted.
