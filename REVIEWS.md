@@ -66,3 +66,56 @@ These do what README.md or NOTES.md says. All but the last use examples/lifetime
 - **"No tuning can help" can come from the step alone.** `1s,1GB,a` with `a,100,10us` and
   `--scan 1GB --ceiling 512kB` says that live data peaks at 1,000,000 bytes, where 10,000 would be live.
   README.md warns of it, and the report doesn't.
+
+## 2027-01-09, at 399552e
+I looked where the review above didn't, and found no new bug. The code hasn't changed since, so its
+four bugs are still open. I found six more gaps for the owner.
+
+### What was tried
+- 2,000 random traces of up to 25 rows and three kinds, against a script written apart from the
+  program. It took live data and bursts from the files. From the printed steps and the collections'
+  starts it worked out lateness, stalls, each recovery, both tables, the winners, the choice and each
+  setting's strips in the chart. All agreed. It didn't check how far the trigger moves, or when an
+  assist is due.
+- About 150 more odd inputs: spellings of sizes and times, the noise of floating point, thousands
+  separators, stray quotes, a lone CR, short rows, Latin-1, and repeated options.
+- README.md's other costs: 360,000 bursts, `--every 1ms`, a search that finds nothing with a 60s window,
+  and lifetimes of 18 to 80 minutes. They hold, the last only roughly: 70 minutes took 171 MB, where
+  README.md makes it 140 MB. 200,000 kinds, and a million rows that fall and rise in rate, take under 1 s.
+- Without `--every`, 27 reports are the same as before the timer (9d6aa9f), and a three-hour trace takes
+  the same time.
+
+### Known gaps that could hurt a user, for the owner to decide
+Worst first. These do what README.md or NOTES.md says. All but the first use examples/lifetimes.csv and
+`--scan 400MiB --ceiling 600MiB`. "The start" is the first three rows of examples/trace.csv.
+
+1. **Short-lived objects are scanned too cheaply, and README.md warns only of the opposite error.** A
+   collection starts after a step's deaths and before its allocation, so it scans a millisecond's
+   allocation less than is live. Take `10s,10GB,a` with `a,100,1ms`, and
+   `--scan 400MB --ceiling 64MB --try default --budget lost=5,scanning=10`. The steps view has 1,000,000
+   bytes live in every step, yet scanning is 0.0%, none of 4,999 collections is late, and it exits
+   with 0. It does so even with `--scan 1`. Slow it all down 100 times (`1000s`, `100ms`,
+   `--scan 4MB --pause 10ms`), which changes only how fine the step is. Then scanning is 154.7%, 6,248
+   of 6,249 are late, 25.1% is lost, and it exits with 4. With a 10ms lifetime the two nearly agree. A
+   case in examples.jsonl expects such a 0.0%. Should README.md warn of it?
+2. **A recovery can be almost all idle time.** After the start, put `10m,0,`, `600ms,540MiB,upload` and
+   `5s,500MiB,request`, and use `--burst 300MiB --try default`. Recovery is 601.2 s, though the collector
+   is on time from 5.856 s until the next burst. Only one collection ran before the program went idle,
+   so the second burst's late ones are charged to the first. The other presets give about 601 s or `never`.
+3. **One on-time collection at the trace's end counts as a recovery.** After the start, put
+   `1500ms,150MiB,request`, and use `--try fixed --budget recovery=250ms`. It recovers in 225.0 ms and is
+   chosen, with 17 of 18 collections late. With `2s,200MiB,request`, which is the same load for longer,
+   it reads `never` and exits with 4.
+4. **A dip of one millisecond splits a burst, and recovery then includes the rest of that burst.** After
+   the start, put `5s,500MiB,request`, and use `--try default --budget recovery=200ms`. Recovery is
+   171.0 ms. Write the upload as `300ms,270MiB,upload`, `1ms,0,` and `299ms,270MiB,upload`, and it's
+   750.7 ms and exits with 4, though lost time changes by only 0.1 ms. A finely sampled trace may have
+   many such dips.
+5. **A search can find nothing where a preset or a lower ceiling would do.** On examples/trace.csv,
+   `--try default --budget lost=6,memory=410MiB --search` says "No higher ceiling tried helps", and
+   `--try eager` meets that budget. `--budget memory=200MiB --search` says the same, and `default` meets
+   it with `--ceiling 200MiB`. README.md says that the search isn't exhaustive, but not that a lower
+   ceiling can help.
+6. **The two detailed views don't say that a budget was missed.** On examples/trace.csv, with
+   `--try default` and `--view collections` or `--view steps`, `--budget lost=2` prints just what
+   `lost=50` does, and nothing on standard error. Only the exit code, 4 or 0, differs.
