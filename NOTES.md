@@ -1,10 +1,7 @@
 # Notes
 
 ## Open questions
-- What should the timer do when a collection is still running? `--every` is to start one at each
-  multiple, but only one runs at a time (rule 3). For now that multiple is skipped, so a timed
-  collection only ever starts at a multiple. It could be put off until the running one ends instead.
-  That would free an idle program's garbage sooner, at the cost of more scanning.
+None.
 
 ## Rules that must always hold
 1. Every byte allocated is live, unreclaimed or freed, exactly, and the bytes allocated are the
@@ -39,6 +36,7 @@ The owner has decided these:
 - Objects don't age during a stall, so live data is the same under every setting.
 - The collector has a core of its own. The program loses time only to pauses, assists and stalls.
 - The ceiling is hard: the program stalls rather than cross it.
+- A multiple of the timer that falls during a collection is skipped, and not put off.
 
 And these were chosen here:
 - Live data that is exactly at the ceiling fits.
