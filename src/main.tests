@@ -805,6 +805,19 @@ test "a step that allocates exactly a tenth of the live data needs no caution" w
   )
 }
 
+test "the caution goes by exact bytes, wherever the step is and whatever the verdict"
+    with scenarios {
+  (step, shortfall, ceiling) = (each(20, 1 << 20, 1 << 52), each(0, 1), each("1", "64PiB"))
+  spike = "1ms,{step},cache\n"
+  rest = "200ms,{step * 9 - shortfall},cache\n"
+  with_tool(() => {
+    write_file("trace", "duration,bytes,kind\n" + each(spike + rest, rest + spike))
+    report = run_command("trace lifetimes --scan 1 --ceiling {ceiling}").stdout
+    expect report.contains("\nCaution  one step allocates up to {units.size_text(step)}, ")
+      == (shortfall > 0)
+  })
+}
+
 test "the timer frees an idle program's garbage, so that it recovers" with scenarios {
   expected = """
     Trace    16.000 s of work, 1000.0 MiB allocated, at most 181.6 MiB live
@@ -1234,6 +1247,23 @@ test "the verdict, scores, winners and chart match the slow model" (seed: u32) w
   } else {
     expect_view(case, View.all[seed % 3], CommandResult { exit_code: 1, stdout })
   }
+}
+
+// This doesn't use the rule for the caution. It looks at how much each collection left unscanned.
+test "a summary warns if any scan misses over a tenth of the most live data" (seed: u32)
+    with scenarios {
+  case = cases.draw(seed)
+  if not model.fits(case) { return }
+  live = model.live_by_step(case)
+  cycles = case.settings.flat_map(knobs => model.play(case, knobs).cycles)
+  missed = cycles.map(cycle => live[cycle.start_step] - cycle.live).max() else 0
+  with_tool(() => {
+    write_file("trace", case.trace_csv())
+    write_file("lifetimes", case.lifetimes_csv())
+    if live.all(bytes => missed * 10 > bytes) {
+      expect run_command(case.arguments()).stdout.contains("\nCaution  ")
+    }
+  })
 }
 
 test "each setting's misses, and the choice, match the slow model" (seed: u32) with scenarios {

@@ -156,10 +156,17 @@ fn inputs(case: Case) -> Text {
     ""
   }
 
+  step = most(model.born_by_step(case))
+  caution: Text = if step > most(live) / 10 {
+    "Caution  one step allocates up to {size_text(step)}, so live data and scans may be off by that much\n"
+  } else {
+    ""
+  }
+
   "Trace    {position_text(live.size)} of work, {size_text(case.rows.sum(row => row.bytes))} allocated, "
     + "at most {size_text(most(live))} live\n"
     + "Machine  {size_text(case.ceiling)} ceiling, scans {size_text(case.scan_speed)}/s, "
-    + "pauses {time_text(case.pause)} for each collection\n{timer}Bursts   {bursts}\n"
+    + "pauses {time_text(case.pause)} for each collection\n{timer}Bursts   {bursts}\n{caution}"
 }
 
 data Run { name: Text, outcome: Outcome, peak: Int, lost: Int, recoveries: List<Int> }
