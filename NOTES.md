@@ -25,6 +25,8 @@ None.
 12. A budget never changes a setting's figures.
 13. A timed collection never changes the trigger's position.
 14. The timer never changes live data, or whether tuning can help.
+15. The summary has a Caution line just when some step allocates more than a tenth of the most live
+    data, whatever the verdict. It changes no figure, choice or exit code.
 
 ## Other rules
 The owner has decided these:

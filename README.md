@@ -199,10 +199,6 @@ falls behind, the program **assists** with the scan. If an allocation would pass
 program **stalls** until there's room. After each collection, the controller moves the trigger
 toward the place that would have left enough runway.
 
-The model goes in steps of one millisecond, and a shorter lifetime counts as a whole one. So live
-data may be overstated by up to a millisecond's allocation, and this can decide "no tuning can help".
-At 1 GB/s, objects that live for 10 us count as 1 MB and not 10 kB.
-
 | Knob, in percent | Default | What it sets |
 |-|-|-|
 | `growth` | 100 | how far the goal is above the live data |
@@ -219,6 +215,27 @@ Without `--try`, all the presets are compared: `default`, `fixed` (trigger=90,ga
 - **Late** collections needed an assist, caused a stall or overran their goal.
 - **Recovery** is how long the collector went on being late after a burst. The table has the slowest.
   `never` and `only 1 of 2` mean that the trace ended first.
+
+### The step, and the Caution line
+The model goes in steps of one millisecond, which can put it off by about a step's allocation in
+either direction:
+
+- **Live data may be too high,** since a lifetime is rounded up to whole steps. At 1 GB/s, objects
+  that live for 10 us count as 1 MB and not 10 kB. This can decide "no tuning can help".
+- **Scans may be too small,** since a collection starts after a step's deaths and before its
+  allocation. At 1 GB/s, objects that live for 1 ms keep 1 MB live, and none of it is ever scanned. So
+  scanning and lost time may read too low, and a budget may be met that the real program would miss.
+
+If the most that any one step allocates is more than a tenth of the most live data, in exact bytes,
+the summary says so after `Bursts`. That changes no figure, choice or exit code.
+
+```
+Caution  one step allocates up to 976.6 KiB, so live data and scans may be off by that much
+```
+
+**A trace without the line may still have a stretch that's as far off,** because the line goes by the
+most live data in the whole trace, and far less may be live elsewhere. The two detailed views don't
+print it.
 
 ### Recovery
 It measures the collector keeping up, and not memory. For each burst, take in order the collections
@@ -249,8 +266,9 @@ Proved:
 - **Bytes.** Bytes allocated equal live, unreclaimed and freed bytes exactly, and add up to the
   trace's. Live bytes are never freed: an object stays live for just its lifetime.
 - **The verdict** is that no tuning can help, with exit code 1, exactly when live data exceeds the
-  ceiling. The most live data, and the first step that doesn't fit, are exact. Otherwise each setting
-  that you gave is run, in order, on the whole trace and the machine that you gave.
+  ceiling. The most live data, the most that one step allocates, and the first step that doesn't fit,
+  are exact. If the live data fits, each setting that you gave is run, in order, on the whole trace
+  and the machine that you gave.
 - **Memory.** A step's heap is what was there, plus what it allocated, less what was freed first.
   The peak is the largest heap of any step, and never exceeds the ceiling.
 - **Collections** never overlap, and each is counted once. Each frees just what was dead when it
@@ -293,7 +311,8 @@ Only tested:
 - That a budget changes no figure.
 - That the search tries the 120 settings and the higher ceilings listed above, and that what it finds
   at a higher ceiling is what the report names.
-- All that's printed, including the chart and the rows of the two detailed views.
+- All that's printed, including when the Caution line appears, the chart and the rows of the two
+  detailed views.
 
 For those, all three views are compared in full with a slow model (src/model.tests), on random traces
 of up to 200 steps, or 60 for a search. That model has the same rules, so it can't show that a real

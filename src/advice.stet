@@ -26,6 +26,7 @@ pub type Search = off | grid | grid_and_ceilings
 pub fn study(scenario: Scenario, settings: [Setting], wanted: Budget?, search: Search) -> Findings {
   // The verdict is the trace's own, whatever the budget.
   claim result.comparison.peak_live == scenario.most_live()
+  claim result.comparison.peak_born == scenario.most_born()
   claim (result.comparison.verdict is :scored(_)) == scenario.fits()
   claim if result.comparison.verdict is :no_tuning_helps(step) {
     demand.is_first_excess(scenario.workload.phases, step, scenario.machine.ceiling)

@@ -33,6 +33,8 @@ pub fn Score.recovery(self, at: Size) -> Micros? { @tally.recovery.time(at, @run
 // The most that the trace ever has live, whatever the collector does.
 pub spec fn Scenario.most_live(self) -> Int { demand.most_live(@workload.phases, @workload.steps) }
 
+pub spec fn Scenario.most_born(self) -> Int { demand.most_born(@workload.phases, @workload.steps) }
+
 pub spec fn Scenario.fits(self) -> Bool { @most_live() <= @machine.ceiling }
 
 // The runtime has been through the whole trace on this machine, and had room for its live data.
@@ -48,10 +50,17 @@ pub type Verdict =
   | scored(List<Score>)
   | no_tuning_helps(first_excess: Size)  // the step on which live data passed the ceiling
 
-pub data Comparison { peak_live: Size, verdict: Verdict, chart: Chart }
+pub data Comparison {
+  peak_live: Size,
+  peak_born: Size,  // the most that one step allocates
+  verdict: Verdict,
+  chart: Chart,
+}
 
 // Delay takes time and memory to measure, so that's done only if there's a window.
 pub fn compare(scenario: Scenario, settings: [Setting], window: StepCount? = none) -> Comparison {
+  claim result.peak_born == scenario.most_born()
+
   // No tuning can help just when the trace's live data exceeds the ceiling.
   claim result.peak_live == scenario.most_live()
   claim (result.verdict is :no_tuning_helps(_)) == (result.peak_live > scenario.machine.ceiling)
@@ -82,8 +91,9 @@ pub fn compare(scenario: Scenario, settings: [Setting], window: StepCount? = non
   })
 
   peak_live = played.population.peak
+  peak_born = played.peak_born
   if played.first_excess is some(step) {
-    return Comparison { peak_live, verdict: :no_tuning_helps(step), chart }
+    return Comparison { peak_live, peak_born, verdict: :no_tuning_helps(step), chart }
   }
 
   scores = List.filled_by(settings.size, at => {
@@ -94,7 +104,7 @@ pub fn compare(scenario: Scenario, settings: [Setting], window: StepCount? = non
     }
   })
 
-  Comparison { peak_live, verdict: :scored(scores), chart }
+  Comparison { peak_live, peak_born, verdict: :scored(scores), chart }
 }
 
 fn Tally.record(edit self, run: Run, bursts: [Burst]) {

@@ -71,6 +71,12 @@ pub spec fn most_live(phases: [Phase], until: Int) -> Int {
   if until <= 0 { 0 } else { max(most_live(phases, until - 1), live_at(phases, until)) }
 }
 
+// The most that any one step allocates, up to this time.
+pub spec fn most_born(phases: [Phase], until: Int) -> Int {
+  if until <= 0 { return 0 }
+  max(most_born(phases, until - 1), births_at(phases, until).sum(birth => birth.bytes))
+}
+
 // This step is the first whose live data doesn't fit.
 pub spec fn is_first_excess(phases: [Phase], step: Int, ceiling: Int) -> Bool {
   most_live(phases, step) <= ceiling < live_at(phases, step + 1)

@@ -33,6 +33,7 @@ test "two settings are compared, with figures worked out by hand" with scenarios
     Trace    0.005 s of work, 1.1 KiB allocated, at most 700 B live
     Machine  1000 B ceiling, scans 97.7 KiB/s, pauses 50 us for each collection
     Bursts   0.000 s to 0.001 s
+    Caution  one step allocates up to 400 B, so live data and scans may be off by that much
 
     Setting  Peak memory       Lost time  Stalled  Longest pause    Late  Recovery
     default       1000 B  1.3 ms (20.2%)        0         833 us  2 of 2     never
@@ -386,6 +387,7 @@ test "a figure at its limit meets it, and the first of two that tie is chosen" w
     Trace    0.049 s of work, 6.0 MiB allocated, at most 125.4 KiB live
     Machine  16.0 MiB ceiling, scans 1000.0 MiB/s, pauses 1.0 ms for each collection
     Bursts   none
+    Caution  one step allocates up to 125.4 KiB, so live data and scans may be off by that much
 
     Setting  Peak memory      Lost time  Stalled  Longest pause    Late  Recovery
     unaided      3.3 MiB  1.0 ms (2.0%)        0         1.0 ms  0 of 1         -
@@ -547,6 +549,7 @@ test "if no tuning can help, a budget and a search change nothing" with scenario
     Trace    0.460 s of work, 64.0 MiB allocated, at most 6.0 MiB live
     Machine  5.0 MiB ceiling, scans 500.0 MiB/s, pauses 100 us for each collection
     Bursts   0.140 s to 0.160 s
+    Caution  one step allocates up to 1.0 MiB, so live data and scans may be off by that much
 
     No tuning can help: live data alone exceeds the ceiling at 0.140 s.
     It peaks at 6,291,456 bytes, and the ceiling is 5,242,880.
@@ -616,6 +619,7 @@ test "the search says if no higher ceiling helps" with scenarios {
     Trace    0.460 s of work, 64.0 MiB allocated, at most 6.0 MiB live
     Machine  24.0 MiB ceiling, scans 500.0 MiB/s, pauses 100 us for each collection
     Bursts   0.140 s to 0.160 s
+    Caution  one step allocates up to 1.0 MiB, so live data and scans may be off by that much
 
     Setting  Peak memory       Lost time  Stalled  Longest pause     Late  Recovery
     default     13.0 MiB  19.3 ms (4.0%)        0         1.1 ms  7 of 21    3.0 ms
@@ -1143,6 +1147,7 @@ test "no tuning can help when live data alone exceeds the ceiling" with scenario
     Trace    0.005 s of work, 1.1 KiB allocated, at most 700 B live
     Machine  699 B ceiling, scans 97.7 KiB/s, pauses 100 us for each collection
     Bursts   0.000 s to 0.001 s
+    Caution  one step allocates up to 400 B, so live data and scans may be off by that much
 
     No tuning can help: live data alone exceeds the ceiling at 0.001 s.
     It peaks at 700 bytes, and the ceiling is 699.

@@ -15,7 +15,8 @@ pub type Simulation {
   pub readonly machine: Machine,
   pub readonly population: Population,
   pub readonly allocated: Size = 0,
-  pub readonly born: Size = 0,  // in the latest step
+  pub readonly born: Size = 0,       // in the latest step
+  pub readonly peak_born: Size = 0,  // the most in any step
 
   // The first step whose live data didn't fit. The runs stop there, and the population goes on, to
   // find how much memory it needs.
@@ -26,6 +27,7 @@ pub type Simulation {
   claim @population.births == demand.births_until(@trace, @population.now)
   claim @population.live == demand.live_at(@trace, @population.now)
   claim @population.peak == demand.most_live(@trace, @population.now)
+  claim @peak_born == demand.most_born(@trace, @population.now)
 
   // The runs stop just when live data alone exceeds the ceiling.
   claim if @first_excess is some(step) { demand.is_first_excess(@trace, step, @machine.ceiling) }
@@ -148,6 +150,7 @@ fn Simulation.step(edit self, phase: Phase, offset: Size) {
   died = @population.age()
   @born = allocate_part(edit @population, phase, offset)
   @allocated += @born
+  @peak_born = max(@peak_born, @born)
   if @first_excess is not none { return }
   if @population.live > @machine.ceiling {
     @first_excess = step

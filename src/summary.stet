@@ -2,13 +2,13 @@
 import unicode
 import ./advice { Advice, Findings }
 import ./bursts { Burst }
-import ./comparison { Scenario, Score }
+import ./comparison { Comparison, Scenario, Score }
 import ./runtime { Machine }
 import ./units { Micros, position_text, size_text, tenths, time_text }
 
 pub fn report(scenario: Scenario, findings: Findings) -> Text {
   comparison = findings.comparison
-  var sections: List<Text> = [inputs(scenario, comparison.peak_live)]
+  var sections: List<Text> = [inputs(scenario, comparison.peak_live) + caution(comparison)]
   match comparison.verdict {
     :scored(scores) => {
       sections.push(score_table(scores, scenario.bursts.size))
@@ -35,6 +35,14 @@ fn inputs(scenario: Scenario, peak_live: Size) -> Text {
     + "pauses {time_text(machine.pause_micros)} for each collection\n"
     + timer
     + "Bursts   {burst_list(scenario.bursts)}\n"
+}
+
+// A step's objects count as live for all of it, and yet a collection that starts in it doesn't scan
+// them. That matters if they're much of the live data.
+fn caution(comparison: Comparison) -> Text {
+  if comparison.peak_born * 10 <= comparison.peak_live { return "" }
+  "Caution  one step allocates up to {size_text(comparison.peak_born)}, "
+    + "so live data and scans may be off by that much\n"
 }
 
 const most_bursts_listed = 3
