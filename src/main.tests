@@ -650,6 +650,114 @@ test "the search says if no higher ceiling helps" with scenarios {
   )
 }
 
+test "a search finds a preset that meets the budget" with scenarios {
+  expected = """
+    Trace    16.000 s of work, 2.5 GiB allocated, at most 181.6 MiB live
+    Machine  600.0 MiB ceiling, scans 400.0 MiB/s, pauses 100 us for each collection
+    Bursts   5.000 s to 5.600 s, 10.600 s to 11.000 s
+
+    Setting  Peak memory         Lost time  Stalled  Longest pause       Late  Recovery
+    default    390.9 MiB  1200.9 ms (7.0%)        0         1.1 ms   19 of 49  184.0 ms
+    eager      405.5 MiB  1011.0 ms (5.9%)        0         1.1 ms  12 of 103  123.7 ms
+
+    Least memory      default
+    Least lost time   eager
+    Fastest recovery  eager
+
+    Setting  Delay in 100 ms  Scanning  Misses
+    default         100.1 ms     57.2%  lost
+    eager           100.1 ms    108.2%  -
+
+    Choose eager
+
+                0                                                       16.000 s
+    allocation  ▁▁▁▁▁▁▁▁▁▁▁▁▁▁▁▁▁▁▁▁▅▅▅▁▁▁▁▁▁▁▁▁▁▁▁▁▁▁▁▁▁▁██▁▁▁▁▁▁▁▁▁▁▁▁▁▁▁▁▁▁▁▁
+    live data   ▁▁▁▁▁▁▁▁▁▁▁▁▁▁▁▁▁▁▁▁▂▃▃▂▁▁▁▁▁▁▁▁▁▁▁▁▁▁▁▁▁▁▂▂▂▂▁▁▁▁▁▁▁▁▁▁▁▁▁▁▁▁▁▁
+    default     ▁▁▁▁▂▂▂▂▂▂▂▂▂▂▂▂▂▂▂▂▄▅▆▄▄▃▂▂▂▂▂▂▂▂▂▂▂▂▂▂▂▂▄▆▄▃▃▂▂▂▂▂▂▂▂▂▂▂▂▂▂▂▂▂
+                ++++ + + . .........+++......... .........+++............ ......
+    eager       ▁▁▁▁▂▂▂▂▂▂▂▂▂▂▂▂▂▂▂▂▄▅▆▅▅▂▂▂▂▂▂▂▂▂▂▂▂▂▂▂▂▂▄▅▅▄▃▂▂▂▂▂▂▂▂▂▂▂▂▂▂▂▂▂
+                ....................+++...................+++...................
+
+    A full bar is 600.0 MiB, or an allocation rate of 1.5 GiB/s.
+    Under each heap:  . collecting   + the program assists   ! the program is stalled
+
+    """
+  expect_report(
+    server_trace,
+    server_lifetimes,
+    "--scan 400MiB --ceiling 600MiB --try default --budget lost=6,memory=410MiB --search",
+    expected,
+  )
+}
+
+test "a search tries the budget's memory limit as a ceiling" with scenarios {
+  expected = """
+    Trace    16.000 s of work, 2.5 GiB allocated, at most 181.6 MiB live
+    Machine  600.0 MiB ceiling, scans 400.0 MiB/s, pauses 100 us for each collection
+    Bursts   5.000 s to 5.600 s, 10.600 s to 11.000 s
+
+    Setting  Peak memory         Lost time  Stalled  Longest pause      Late  Recovery
+    default    390.9 MiB  1200.9 ms (7.0%)        0         1.1 ms  19 of 49  184.0 ms
+
+    Setting  Delay in 100 ms  Scanning  Misses
+    default         100.1 ms     57.2%  memory
+
+    No setting tried meets the budget.
+    With --ceiling 314572800 (300.0 MiB), choose growth=100,margin=20,assist=90
+
+                0                                                       16.000 s
+    allocation  ▁▁▁▁▁▁▁▁▁▁▁▁▁▁▁▁▁▁▁▁▅▅▅▁▁▁▁▁▁▁▁▁▁▁▁▁▁▁▁▁▁▁██▁▁▁▁▁▁▁▁▁▁▁▁▁▁▁▁▁▁▁▁
+    live data   ▁▁▁▁▁▁▁▁▁▁▁▁▁▁▁▁▁▁▁▁▂▃▃▂▁▁▁▁▁▁▁▁▁▁▁▁▁▁▁▁▁▁▂▂▂▂▁▁▁▁▁▁▁▁▁▁▁▁▁▁▁▁▁▁
+    default     ▁▁▁▁▂▂▂▂▂▂▂▂▂▂▂▂▂▂▂▂▄▅▆▄▄▃▂▂▂▂▂▂▂▂▂▂▂▂▂▂▂▂▄▆▄▃▃▂▂▂▂▂▂▂▂▂▂▂▂▂▂▂▂▂
+                ++++ + + . .........+++......... .........+++............ ......
+
+    A full bar is 600.0 MiB, or an allocation rate of 1.5 GiB/s.
+    Under each heap:  . collecting   + the program assists   ! the program is stalled
+
+    """
+  expect_report(
+    server_trace,
+    server_lifetimes,
+    "--scan 400MiB --ceiling 600MiB --try default --budget memory=300MiB,lost=15 --search",
+    expected,
+    exit_code: 4,
+  )
+}
+
+test "the search says if neither the memory limit nor a higher ceiling helps" with scenarios {
+  expected = """
+    Trace    0.460 s of work, 54.0 MiB allocated, at most 5.0 MiB live
+    Machine  24.0 MiB ceiling, scans 500.0 MiB/s, pauses 100 us for each collection
+    Bursts   0.140 s to 0.160 s
+
+    Setting  Peak memory       Lost time  Stalled  Longest pause     Late  Recovery
+    default      9.0 MiB  12.2 ms (2.6%)        0         1.0 ms  6 of 20    3.0 ms
+
+    Setting  Delay in 100 ms  Scanning  Misses
+    default          10.5 ms     35.8%  memory, lost
+
+    No setting tried meets the budget.
+    No other ceiling tried helps.
+
+                0                                                        0.460 s
+    allocation  ▂▂▂▂▂▂▂▂▂▂▂▂▂▂▂▂▂▂▂████▂▂▂▂▂▂▂▂▂▂▂▂▂▂▂▂▂▂▂▂▂▂▂▂▂▂▂▂▂▂▂▂▂▂▂▂▂▂▂▂▂
+    live data   ▁▁▁▁▂▂▂▂▂▂▂▂▂▂▂▂▂▂▂▂▂▂▂▂▂▂▂▂▂▂▂▂▂▂▂▂▂▂▂▂▂▂▂▂▂▂▂▂▂▂▂▂▂▂▂▂▂▂▂▂▂▂▂▂
+    default     ▁▁▁▁▂▂▂▂▂▃▃▃▂▃▃▃▃▃▃▃▃▃▃▃▂▃▃▃▃▃▂▃▃▃▃▃▃▃▃▃▃▃▃▃▃▃▃▃▃▃▂▃▃▃▂▃▃▃▂▃▃▃▃▃
+                   .. .+  ..  ...  ++++. .. ..  ..  ..  ..  ..  ..  ..  ..  ...
+
+    A full bar is 24.0 MiB, or an allocation rate of 500.0 MiB/s.
+    Under each heap:  . collecting   + the program assists   ! the program is stalled
+
+    """
+  expect_report(
+    "40ms,4MiB,cache\n100ms,10MiB,request\n20ms,10MiB,request\n300ms,30MiB,request\n",
+    short_lifetimes,
+    "--scan 500MiB --ceiling 24MiB --try default --budget memory=5MiB,lost=1 --search",
+    expected,
+    exit_code: 4,
+  )
+}
+
 // No scan can end in time here, so the program loses no time only if the ceiling holds all its
 // bytes.
 fn advice_on_ceiling(bytes: Int, ceiling: Int) -> Text {
