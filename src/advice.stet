@@ -70,6 +70,15 @@ pub fn study(scenario: Scenario, settings: [Setting], wanted: Budget?, search: S
     }
   }
 
+  // A search never gives up on a budget without having found that every preset misses it.
+  claim if search is not :off and result.advice is some(advice) and advice.choice is none {
+    every preset in setting.presets {
+      any trial in advice.tried {
+        trial.setting == preset and not advice.budget.is_met_by(trial)
+      }
+    }
+  }
+
   // Unless there has turned out to be no choice, all that's played is the scenario that was given.
   claim before comparison.compare(played, _, window) {
     Budget.choose returned none or (identical(played, scenario) and window == wanted?.window)

@@ -11,6 +11,7 @@ pub data Knobs {
   margin: Int,
   assist: Int,
   is_searched: Bool = false,
+  preset: Text? = none,
 }
 
 // Times are in microseconds, percents in millionths and the window in steps.
@@ -87,6 +88,7 @@ pub fn draw(seed: u32) -> Case {
 }
 
 pub fn Knobs.name(self) -> Text {
+  if @preset is some(name) { return name }
   if @is_searched { "growth={@growth},margin={@margin},assist={@assist}" } else { @in_full() }
 }
 

@@ -1445,6 +1445,29 @@ test "a setting that a search names meets the budget when it's run alone" (seed:
   })
 }
 
+// This asks the command itself, and knows nothing of what a search tries.
+test "a search never gives up on a budget that a preset meets, here or at the memory limit" (
+  seed: u32,
+) with scenarios {
+  set_time_limit(120s)
+  case = model_budget.draw_search(seed)
+  presets = Case { ..case, settings: [], searches: false }
+  with_tool(() => {
+    write_file("trace", case.trace_csv())
+    write_file("lifetimes", case.lifetimes_csv())
+    if run_command(presets.arguments()).exit_code == 0 {
+      expect run_command("{case.arguments()} --view {View.all[seed % 3].name}").exit_code == 0
+    }
+
+    if case.limits?.memory is some(ceiling)
+        and ceiling < case.ceiling
+        and run_command(Case { ..presets, ceiling }.arguments()).exit_code == 0 {
+      report = run_command(case.arguments()).stdout
+      expect advised(report, case.ceiling) is some((named, _)) and named <= case.ceiling
+    }
+  })
+}
+
 // Sizes of every magnitude, up to the largest that is accepted.
 type Power = Int where 0 <= it <= 56
 

@@ -66,9 +66,21 @@ pub fn grid() -> List<Knobs> {
   })
 }
 
+pub fn presets() -> List<Knobs> {
+  usual = Knobs { growth: 100, trigger: 70, gain: 50, margin: 20, assist: 50, is_searched: true }
+  [
+    Knobs { ..usual, preset: "default" },
+    Knobs { ..usual, preset: "fixed", trigger: 90, gain: 0 },
+    Knobs { ..usual, preset: "eager", trigger: 30, margin: 300 },
+    Knobs { ..usual, preset: "lean", growth: 30 },
+    Knobs { ..usual, preset: "roomy", growth: 300 },
+    Knobs { ..usual, preset: "unaided", assist: 0 },
+  ]
+}
+
 // Returns the choice among the case's settings and the search's, at this ceiling.
 fn search(case: Case, limits: Limits, ceiling: Int) -> Knobs? {
-  settings = case.settings + grid()
+  settings = case.settings + grid() + presets()
   choice(Case { ..case, ceiling, settings }, limits).map(at => settings[at])
 }
 
@@ -85,7 +97,14 @@ pub fn shown(case: Case) -> Case {
   case
 }
 
-pub fn higher_ceiling(case: Case, limits: Limits) -> (Int, Knobs)? {
+pub fn other_ceiling(case: Case, limits: Limits) -> (Int, Knobs)? {
+  if limits.memory is some(ceiling)
+      and ceiling < case.ceiling
+      and model.fits(Case { ..case, ceiling })
+      and search(case, limits, ceiling) is some(knobs) {
+    return (ceiling, knobs)
+  }
+
   for quarters in [5, 6, 8, 12, 16] {
     ceiling = case.ceiling * quarters / 4
     if search(case, limits, ceiling) is some(knobs) { return (ceiling, knobs) }
@@ -131,26 +150,46 @@ pub fn draw(seed: u32) -> Case {
   Case { ..case, limits: draw_limits(case, case.settings[seed % case.settings.size], seed) }
 }
 
-// Draws a case with a search. The model may have to play it 738 times, so its trace is short. Its
-// limits suit one of the search's settings, at this ceiling or a higher one.
+// Draws a case with a search. The model may have to play it 903 times, so its trace is short. Its
+// limits suit one of the search's settings, at this ceiling, a higher one or a lower one.
 pub fn draw_search(seed: u32) -> Case {
   drawn = cases.draw(seed)
   case = Case { ..drawn, rows: drawn.rows.first_items(3), searches: true }
-  roomier = Case { ..case, ceiling: case.ceiling * [1, 2, 4][seed % 3] }
-  Case { ..case, limits: draw_limits(roomier, grid()[seed / 3 % 120], seed) }
+  knobs = if seed % 5 < 2 { presets()[seed / 5 % 6] } else { grid()[seed / 5 % 120] }
+  if seed % 4 < 3 {
+    roomier = Case { ..case, ceiling: case.ceiling * [1, 2, 4][seed % 4] }
+    return Case { ..case, limits: draw_limits(roomier, knobs, seed) }
+  }
+
+  // The memory limit is at the live data, just beside it, or well above it.
+  live = model.live_by_step(case).max() else panic("a trace has a step")
+  ceiling = max(live + [0, 0, -1, 1, live / 4][seed / 4 % 5], 0)
+  Case {
+    ..case,
+    limits: Limits { ..draw_limits(Case { ..case, ceiling }, knobs, seed), memory: ceiling },
+  }
 }
 
 test "the drawn searches end in each way" {
+  set_time_limit(120s)
   var endings = Set<Text>()
   for case in List.filled_by(60, seed => draw_search(u32(seed))).filter(model.fits) {
     limits = case.limits else panic("it has a budget")
     endings.add(match search(case, limits, case.ceiling) {
+      some(knobs) if knobs.preset is not none => "preset"
       some(knobs) => if knobs.is_searched { "searched" } else { "compared" }
-      none => if higher_ceiling(case, limits) is none { "nothing" } else { "higher ceiling" }
+      none => match other_ceiling(case, limits) {
+        some((ceiling, _)) => if ceiling < case.ceiling {
+          "lower ceiling"
+        } else {
+          "higher ceiling"
+        }
+        none => "nothing"
+      }
     })
   }
 
-  expect endings.size == 4
+  expect endings.size == 6
 }
 
 test "the drawn budgets miss each limit, and end with each kind of choice" {

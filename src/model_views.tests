@@ -10,8 +10,9 @@ pub fn steps(case: Case) -> Text {
   var text = "setting,step,clock_us,allocated,live,unreclaimed,freed,heap,trigger,goal,collecting,"
     + "paused_us,assisted_us,stalled_us\n"
   for knobs in case.settings {
+    name = knobs.preset else "\"{knobs.name()}\""
     for at, step in model.play(case, knobs).steps {
-      text += "\"{knobs.name()}\",{at},{step.clock},{step.allocated},{step.live},{step.unreclaimed},"
+      text += "{name},{at},{step.clock},{step.allocated},{step.live},{step.unreclaimed},"
         + "{step.freed},{step.heap},{step.trigger},{step.goal},{if step.is_collecting { 1 } else { 0 }},"
         + "{step.paused},{step.assisted},{step.stalled}\n"
     }
@@ -136,7 +137,7 @@ fn choice(case: Case, limits: Limits) -> Text {
   unmet = "No setting tried meets the budget.\n"
   if not case.searches { return unmet }
   (ceiling, knobs) =
-    model_budget.higher_ceiling(case, limits) else return "{unmet}No higher ceiling tried helps.\n"
+    model_budget.other_ceiling(case, limits) else return "{unmet}No other ceiling tried helps.\n"
   "{unmet}With --ceiling {ceiling} ({size_text(ceiling)}), choose {knobs.name()}\n"
 }
 
