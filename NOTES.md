@@ -21,7 +21,7 @@ None.
 10. A setting that's named as the choice meets every limit of the budget when it's run alone, at the
     ceiling it was named for.
 11. No setting tried at that ceiling is a better choice, and "No setting tried meets the budget"
-    appears only when that's true.
+    appears only when that's true. A search never says it when a preset meets the budget.
 12. A budget never changes a setting's figures.
 13. A timed collection never changes the trigger's position.
 14. The timer never changes live data, or whether tuning can help.
@@ -78,4 +78,5 @@ And these were chosen here:
 - A limit that's given twice is refused even with the same value, and even in another `--budget`.
 - A bad budget is refused before the files are read, so also when no tuning could help.
 - A compared setting wins a tie with one of the search's, so the search never shows a copy of it.
-- Only the summary tries higher ceilings, since no other view could show what they find.
+  One of the 120 combinations wins a tie with a preset that wasn't compared.
+- Only the summary tries other ceilings, since no other view could show what they find.

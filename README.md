@@ -107,16 +107,17 @@ from 1ms to 60s. At 1ms, delay is the longest pause. A scan time is the collecti
 scan speed, rounded up to a microsecond.
 
 Of the settings that meet every limit, the choice has the least peak memory, then the least lost time,
-and then comes first. Without `--search`, it's one of the compared settings. With it, these 120
-combinations are tried after them, and one is shown only if it's the choice:
+and then comes first. Without `--search`, it's one of the compared settings. With it, every view
+tries these 120 combinations after them, and then the six presets. One is shown only if it's the choice.
 
 - `growth` 25, 50, 100, 150, 200 or 400
 - `margin` 20, 100, 300 or 1000
 - `assist` 0, 10, 25, 50 or 90
 
-If there's still no choice, the summary tries them all again at 125, 150, 200, 300 and 400 percent of
-the ceiling, up to 64 PiB, and names the first that helps. The exit code is 4 even so. With
-`--ceiling 400MiB`, the search above says:
+If there's still no choice, the summary tries them all again at other ceilings. The first is the
+budget's `memory` limit, if that's below the ceiling and the live data fits in it. Then come 125, 150,
+200, 300 and 400 percent of the ceiling, up to 64 PiB. It names the first that helps, or says "No other
+ceiling tried helps", and the exit code is 4 either way. With `--ceiling 400MiB`, the search above says:
 
 ```
 No setting tried meets the budget.
@@ -128,8 +129,8 @@ With --ceiling 629145600 (600.0 MiB), choose growth=400,margin=20,assist=25
 may be enough. **The choice fits only the given trace,** and may miss the budget on any other.
 
 A search costs about 20 times as much as comparing the six presets, or 15 to 20 seconds for each hour
-of a trace. Each higher ceiling costs as much again, so one that finds nothing takes up to two minutes
-for each hour. It plays 20 settings at a time, and each needs up to 1 MB for a 60s window and about
+of a trace. Each other ceiling costs as much again, so one that finds nothing takes up to two minutes
+for each hour. It plays 21 settings at a time, and each needs up to 1 MB for a 60s window and about
 60 bytes for each burst.
 
 ## Collecting on a timer
@@ -291,10 +292,12 @@ Proved:
   slowest, and there's no figure if any burst has no recovery.
 - **The choice,** given each setting's figures. The settings tried are yours, and then any search's.
   The choice meets every limit, and no setting tried is a better choice. If the live data fits, the
-  exit code is 4 exactly when no setting tried meets the budget.
-- **Higher ceilings,** given the figures likewise. A setting that the search finds at a higher ceiling
-  is the choice there, and no ceiling tried before it had one. If it finds nothing, no setting met the
-  budget at any ceiling that it tried.
+  exit code is 4 exactly when no setting tried meets the budget. A search ends with no choice only if
+  every preset misses the budget.
+- **Other ceilings,** given the figures likewise. The same settings are tried at each, and the live data
+  fits in each. The `memory` limit is always one, if it's below the ceiling and the live data fits in
+  it. A setting that the search finds at another ceiling is the choice there, and no other ceiling
+  that was tried had one. If it finds nothing, no setting met the budget at any ceiling that it tried.
 
 Only tested:
 
@@ -309,8 +312,8 @@ Only tested:
 - That the figures a budget judges are those of the setting's run, and which limits it's said to miss.
   So it's also only tested that the choice meets the budget when it's run alone.
 - That a budget changes no figure.
-- That the search tries the 120 settings and the higher ceilings listed above, and that what it finds
-  at a higher ceiling is what the report names.
+- That the search tries the 120 combinations and the higher ceilings listed above, in order, and that
+  what it finds at another ceiling is what the report names.
 - All that's printed, including when the Caution line appears, the chart and the rows of the two
   detailed views.
 

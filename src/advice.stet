@@ -7,13 +7,13 @@ import ./runtime { Machine }
 import ./setting { Setting }
 import ./units { Micros, step_micros }
 
-pub type HigherCeiling = not_tried | none_helps | helps(ceiling: Size, choice: Setting)
+pub type OtherCeiling = not_tried | none_helps | helps(ceiling: Size, choice: Setting)
 
 pub data Advice {
   budget: Budget,
   trials: List<Trial>,  // one for each setting that's shown
   choice: Setting?,
-  higher: HigherCeiling = :not_tried,
+  other_ceiling: OtherCeiling = :not_tried,
   tried: ProofOnly<List<Trial>>,  // all those at the given ceiling, as the claims remember them
 }
 
@@ -21,7 +21,7 @@ pub data Advice {
 pub data Findings { comparison: Comparison, advice: Advice? = none }
 
 // How far to look beyond the settings that were given.
-pub type Search = off | grid | grid_and_ceilings
+pub type Search = off | settings | settings_and_ceilings
 
 pub fn study(scenario: Scenario, settings: [Setting], wanted: Budget?, search: Search) -> Findings {
   // The verdict is the trace's own, whatever the budget.
@@ -56,17 +56,17 @@ pub fn study(scenario: Scenario, settings: [Setting], wanted: Budget?, search: S
     advice.budget == wanted
       and are_trials_of(
         advice.tried,
-        if search is :off { settings } else { settings + setting.grid },
+        if search is :off { settings } else { settings + setting.searched },
       )
   }
 
   // The choice is the best of them that meets the budget, and there's none only if none does.
   claim if result.advice is some(advice) {
     if advice.choice is some(choice) {
-      is_chosen(choice, advice.budget, advice.tried) and advice.higher is :not_tried
+      is_chosen(choice, advice.budget, advice.tried) and advice.other_ceiling is :not_tried
     } else {
       advice.budget.is_met_by_none(advice.tried)
-        and (advice.higher is :not_tried) == (search is not :grid_and_ceilings)
+        and (advice.other_ceiling is :not_tried) == (search is not :settings_and_ceilings)
     }
   }
 
@@ -84,8 +84,8 @@ pub fn study(scenario: Scenario, settings: [Setting], wanted: Budget?, search: S
     Budget.choose returned none or (identical(played, scenario) and window == wanted?.window)
   }
 
-  claim before raise_ceiling(given, candidates, limits) {
-    identical(given, scenario) and candidates == settings + setting.grid and limits == wanted
+  claim before find_ceiling(given, _, candidates, limits) {
+    identical(given, scenario) and candidates == settings + setting.searched and limits == wanted
   }
 
   compared = comparison.compare(scenario, settings, wanted?.window)
@@ -96,19 +96,26 @@ pub fn study(scenario: Scenario, settings: [Setting], wanted: Budget?, search: S
   tried = if search is :off {
     trials
   } else {
-    trials + try_each(scenario, setting.grid, budget.window)
+    trials + try_each(scenario, setting.searched, budget.window)
+  }
+
+  // The presets come last.
+  prove if search is not :off {
+    every index, preset in setting.presets {
+      tried[tried.size - setting.presets.size + index].setting == preset
+    }
   }
 
   at = budget.choose(tried) else {
-    higher: HigherCeiling = if search is :grid_and_ceilings {
-      raise_ceiling(scenario, settings + setting.grid, budget)
+    other_ceiling: OtherCeiling = if search is :settings_and_ceilings {
+      find_ceiling(scenario, compared.peak_live, settings + setting.searched, budget)
     } else {
       :not_tried
     }
 
     return Findings {
       comparison: compared,
-      advice: Advice { budget, trials, choice: none, higher, tried: proof_only(tried) },
+      advice: Advice { budget, trials, choice: none, other_ceiling, tried: proof_only(tried) },
     }
   }
 
@@ -139,15 +146,34 @@ spec fn is_chosen(choice: Setting, budget: Budget, trials: [Trial]) -> Bool {
 
 const ceiling_percents = [125, 150, 200, 300, 400]
 
-// Finds the first of the higher ceilings at which there's a choice.
-fn raise_ceiling(scenario: Scenario, settings: [Setting], budget: Budget) -> HigherCeiling {
+// The ceilings to try if there's no choice at the given one, in order. A lower ceiling holds the
+// heap to the budget's memory, at the cost of time.
+fn other_ceilings(given: Size, peak_live: Size, budget: Budget) -> List<Size> {
+  // Nothing above 64 PiB is a Size.
+  higher = ceiling_percents.filter_map(percent => Size.of(i128(given) * percent / 100))
+  if budget.memory is some(limit) and peak_live <= limit < given {
+    [limit] + higher
+  } else {
+    higher
+  }
+}
+
+// Finds the first of the other ceilings at which there's a choice.
+fn find_ceiling(
+  scenario: Scenario,
+  peak_live: Size,
+  settings: [Setting],
+  budget: Budget,
+) -> OtherCeiling {
+  proved require peak_live == scenario.most_live() and scenario.fits()
+
   claim result is not :not_tried
 
   // Nothing changes but the ceiling.
-  claim before try_each(raised, tried, window) {
-    identical(raised, Scenario {
+  claim before try_each(changed, tried, window) {
+    identical(changed, Scenario {
       ..scenario,
-      machine: Machine { ..scenario.machine, ceiling: raised.machine.ceiling },
+      machine: Machine { ..scenario.machine, ceiling: changed.machine.ceiling },
     })
       and tried == settings
       and window == budget.window
@@ -156,34 +182,41 @@ fn raise_ceiling(scenario: Scenario, settings: [Setting], budget: Budget) -> Hig
   // The setting that's named is the choice at the ceiling that's named, and no other ceiling that
   // was tried has one.
   claim if result is :helps(ceiling, choice) {
-    any try_each(raised, _, _) returned trials {
-      raised.machine.ceiling == ceiling and is_chosen(choice, budget, trials)
+    any try_each(changed, _, _) returned trials {
+      changed.machine.ceiling == ceiling and is_chosen(choice, budget, trials)
     }
   }
 
-  claim every try_each(raised, _, _) returned trials {
+  claim every try_each(changed, _, _) returned trials {
     budget.is_met_by_none(trials)
-      or (result is :helps(ceiling, _) and ceiling == raised.machine.ceiling)
+      or (result is :helps(ceiling, _) and ceiling == changed.machine.ceiling)
   }
 
-  var raised = copy scenario
-  for percent in ceiling_percents {
-    // Nothing above 64 PiB is a Size.
-    raised.machine.ceiling = Size.of(i128(scenario.machine.ceiling) * percent / 100) else continue
-    trials = try_each(raised, settings, budget.window)
-    if budget.choose(trials) is some(at) {
-      return :helps(raised.machine.ceiling, trials[at].setting)
-    }
+  // If the live data fits in a lower limit on memory, that's always tried. So it's named if it
+  // helps.
+  claim if budget.memory is some(limit)
+      and scenario.most_live() <= limit < scenario.machine.ceiling {
+    any try_each(changed, _, _) returned _ { changed.machine.ceiling == limit }
+  }
+
+  var changed = copy scenario
+  for ceiling in other_ceilings(scenario.machine.ceiling, peak_live, budget) {
+    changed.machine.ceiling = ceiling
+    trials = try_each(changed, settings, budget.window)
+    if budget.choose(trials) is some(at) { return :helps(ceiling, trials[at].setting) }
   }
 
   :none_helps
 }
 
 // Each setting that's being played keeps a window of steps, and a time for every burst. So they're
-// played a few at a time, though each batch has to age the objects again.
-const batch_size = 20
+// played a few at a time, though each batch has to age the objects again. The search's
+// own settings make just six batches.
+const batch_size = 21
 
 fn try_each(scenario: Scenario, settings: [Setting], window: StepCount) -> List<Trial> {
+  proved require scenario.fits()
+
   claim are_trials_of(result, settings)
   claim before comparison.compare(played, _, steps) {
     identical(played, scenario) and steps == window

@@ -37,7 +37,8 @@ type View = summary | collections | steps
 //
 // LIMITS are any of memory=SIZE, lost=PERCENT, delay=TIME, scanning=PERCENT and recovery=TIME.
 // Of the settings that meet them all, the one with the least peak memory is chosen.
-// If none does, the exit code is 4.
+// If none does, the exit code is 4. The summary of a search then tries other ceilings:
+// the memory limit, if that's lower and the live data fits in it, and then higher ones.
 data Options {
   trace: cli.File,  // CSV with the columns duration, bytes and kind
   lifetimes: cli.File,  // CSV with the columns kind, percent and lifetime
@@ -50,7 +51,7 @@ data Options {
   view: View = :summary,  // what to print
   limits: List<Text>,  // what you can afford, such as lost=2%,delay=40ms
   window: Window?,  // delay is the most time lost in this much work (100ms by default)
-  search: Bool,  // also try 120 combinations of growth, margin and assist, and then higher ceilings
+  search: Bool,  // also try 120 combinations of growth, margin and assist, and then the presets
 }
   where window is none or not limits.is_empty(), "--window needs --budget",
     not search or not limits.is_empty(), "--search needs --budget"
@@ -91,10 +92,10 @@ fn read_budget(options: Options) -> Budget? {
   given
 }
 
-// Only the summary can say what a higher ceiling would do.
+// Only the summary can say what another ceiling would do.
 fn search_of(options: Options) -> Search {
   if not options.search { return :off }
-  if options.view is :summary { :grid_and_ceilings } else { :grid }
+  if options.view is :summary { :settings_and_ceilings } else { :settings }
 }
 
 fn read_text(file: cli.File) -> Text {

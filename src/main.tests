@@ -628,7 +628,7 @@ test "the search says if no higher ceiling helps" with scenarios {
     default         1.1 ms     38.8%  memory, recovery
 
     No setting tried meets the budget.
-    No higher ceiling tried helps.
+    No other ceiling tried helps.
 
                 0                                                        0.460 s
     allocation  ▁▁▁▁▁▁▁▁▁▁▁▁▁▁▁▁▁▁▁████▁▁▁▁▁▁▁▁▁▁▁▁▁▁▁▁▁▁▁▁▁▁▁▁▁▁▁▁▁▁▁▁▁▁▁▁▁▁▁▁▁
@@ -783,7 +783,33 @@ test "the first higher ceiling that helps is named, rounded down to a byte" with
       last = ceiling
     }
 
-    expect advice_on_ceiling(last + 1, 1003) == "No higher ceiling tried helps."
+    expect advice_on_ceiling(last + 1, 1003) == "No other ceiling tried helps."
+  })
+}
+
+test "the memory limit is tried as a ceiling just if the live data fits in it" with scenarios {
+  with_tool(() => {
+    // At most 700 bytes are live, and the heap fills whatever ceiling it has. So the memory ties,
+    // and the first setting that assists the most has the shortest stalls.
+    write_file("trace", "duration,bytes,kind\n1ms,400,cache\n9ms,2700,scratch\n")
+    search = "trace lifetimes --scan 1 --ceiling 1000 --try unaided --search --budget"
+    fitting = run_command("{search} memory=700")
+    expect fitting.exit_code == 4
+    expect fitting.stdout.contains(
+      "\nWith --ceiling 700 (700 B), choose growth=25,margin=20,assist=90\n"
+    )
+
+    too_low = run_command("{search} memory={each(699, 0)}")
+    expect too_low.exit_code == 4 and too_low.stdout.contains("\nNo other ceiling tried helps.\n")
+  })
+}
+
+// Nothing is live, so that fits in a limit of 0, but --ceiling would refuse it.
+test "a ceiling of 0 is never named" with scenarios {
+  with_tool(() => {
+    write_file("trace", "duration,bytes,kind\n9ms,0,\n")
+    result = run_command("{small} --every 2ms --budget memory=0,lost=0 --search")
+    expect result.exit_code == 4 and result.stdout.contains("\nNo other ceiling tried helps.\n")
   })
 }
 
@@ -791,8 +817,8 @@ test "a ceiling of 64 PiB is tried, and none above it" with scenarios {
   most = 1 << 56
   with_tool(() => {
     expect advice_on_ceiling(most, most / 2) == "With --ceiling {most} (64.0 PiB), choose unaided"
-    expect advice_on_ceiling(most, most / 2 + 1) == "No higher ceiling tried helps."
-    expect advice_on_ceiling(most, most - 1) == "No higher ceiling tried helps."
+    expect advice_on_ceiling(most, most / 2 + 1) == "No other ceiling tried helps."
+    expect advice_on_ceiling(most, most - 1) == "No other ceiling tried helps."
   })
 }
 
@@ -1316,7 +1342,13 @@ test "the help names every limit, and describes the options for a budget" with s
   with_tool(() => {
     help = run_command("--help").stdout
     expect budget.Limit.all.all(limit => help.contains(" {limit.name}="))
-    for (option, word) in [("--budget", "afford"), ("--window", "100ms"), ("--search", "120")] {
+    expect help.contains("the memory limit")
+    for (option, word) in [
+      ("--budget", "afford"),
+      ("--window", "100ms"),
+      ("--search", "120"),
+      ("--search", "presets"),
+    ] {
       expect help.lines().any(line => line.starts_with("  {option} ") and line.contains(word))
     }
   })

@@ -22,7 +22,9 @@ pub const presets: List<Setting> = [
 ]
 
 // What --search tries, in order. Each name reads back as its setting.
-pub const grid: List<Setting> = combinations()
+pub const searched: List<Setting> = grid + presets
+
+const grid: List<Setting> = combinations()
 
 fn combinations() -> List<Setting> {
   var settings = List<Setting>()

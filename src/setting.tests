@@ -23,8 +23,9 @@ test "a setting's knobs read back as they are written" (setting: Setting) {
   expect parse(setting.knobs()) == Setting { ..setting, name: setting.knobs() }
 }
 
-test "the search has 120 settings in order, and each can be run alone by its name" {
+test "the search has 120 settings in order and then the presets, and each can be run alone by its name" {
   expect grid.size == 120 and Set.of(grid.map(each => each.name)).size == 120
   expect grid.map(each => (each.growth, each.margin, each.assist)).is_sorted()
-  for searched in grid { expect parse(searched.name) == searched }
+  expect searched[..120] == grid and searched[120..] == presets
+  for tried in searched { expect parse(tried.name) == tried }
 }

@@ -152,9 +152,9 @@ fn budget_table(advice: Advice) -> Text {
 
 fn choice_text(advice: Advice) -> Text {
   if advice.choice is some(setting) { return "Choose {setting.name}\n" }
-  "No setting tried meets the budget.\n" + match advice.higher {
+  "No setting tried meets the budget.\n" + match advice.other_ceiling {
     :not_tried => ""
-    :none_helps => "No higher ceiling tried helps.\n"
+    :none_helps => "No other ceiling tried helps.\n"
     :helps(ceiling, setting) =>
       "With --ceiling {ceiling} ({size_text(ceiling)}), choose {setting.name}\n"
   }

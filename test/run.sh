@@ -35,7 +35,7 @@ cat out >> reports
 sed -n '/^Trace  /,/^Under each heap/p' "$examples/../README.md" | diff - reports
 
 expect_exit 4 search --ceiling 400MiB
-expect_text "$examples/../README.md" "$(grep '^With --ceiling' out || echo 'no higher ceiling')"
+expect_text "$examples/../README.md" "$(grep '^With --ceiling' out || echo 'no other ceiling')"
 
 expect_exit 1 compare --ceiling 150MiB
 expect_text out 'No tuning can help'
