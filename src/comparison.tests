@@ -1,6 +1,5 @@
 import ./cases { Case, Knobs }
-import ./lifetimes
-import ./model
+import ./fixtures { scenario_of }
 import ./runtime { Collection }
 
 // What followed a burst that ended before the trace did.
@@ -9,19 +8,6 @@ data Aftermath {
   collections: List<Collection>,  // those that ended in a later step
   is_running_late: Bool,
   recovery: Micros?,
-}
-
-fn scenario_of(case: Case) -> Scenario {
-  Scenario {
-    workload: workload.read(case.trace_csv(), lifetimes.read(case.lifetimes_csv())),
-    machine: Machine {
-      scan_speed: case.scan_speed,
-      ceiling: case.ceiling,
-      pause_micros: case.pause,
-      timer: case.timer.map(period => StepCount(period)),
-    },
-    bursts: model.bursts(case).map(((start, end)) => Burst { start, end }),
-  }
 }
 
 fn aftermaths(case: Case, knobs: Knobs) -> List<Aftermath> {

@@ -1,5 +1,5 @@
-// The views that look inside a run. Each plays the trace again, one setting at a time, so that the
-// comparison needn't keep every collection and step in memory.
+// The views that look inside a run. Each plays the trace again, so that the comparison needn't keep
+// every collection and step in memory.
 import csv
 import unicode
 import ./comparison { Scenario, Score }
@@ -7,19 +7,54 @@ import ./runtime { Collection, Runtime }
 import ./simulation { Run }
 import ./units { position_text, size_text, time_text }
 
+// Prints a report for each setting. Aging the objects can be most of the work, so settings are
+// played together, as long as they have at most `most_kept` collections to keep until they're
+// printed.
+pub fn collections<E>(
+  scenario: Scenario,
+  scores: [Score],
+  print: fn([u8]) fails E,
+  most_kept: Size = 1_000_000,
+) {
+  var done = 0
+  while done < scores.size {
+    for finished in take finished_collections(scenario, first_batch(scores[done..], most_kept)) {
+      if done > 0 { print("\n") }
+      print(report(scenario, scores[done], finished))
+      done += 1
+    }
+  }
+}
+
+// Returns as many of the scores as have at most so many collections in all, but at least one.
+fn first_batch(scores: [Score], most_kept: Size) -> [Score] {
+  var kept = 0
+  for at, score in scores {
+    kept += score.runtime.ledger.collections_finished
+    if at > 0 and kept > most_kept { return scores[..at] }
+  }
+
+  scores
+}
+
+fn finished_collections(scenario: Scenario, scores: [Score]) -> List<List<Collection>> {
+  settings = scores.map(score => score.runtime.pacer.setting)
+  var finished = List.filled(settings.size, List<Collection>())
+  _ = simulation.simulate(scenario.workload, scenario.machine, settings, now => {
+    for at, run in now.runs { finished[at].extend(run.tick.finished) }
+  })
+
+  finished
+}
+
 // Lists one setting's collections, and says where its time and its bytes went.
-pub fn collections(scenario: Scenario, score: Score) -> Text {
+fn report(scenario: Scenario, score: Score, take finished: List<Collection>) -> Text {
   setting = score.runtime.pacer.setting
   var rows: List<List<Text>> = [
     ["Start", "Live", "Heap", "Goal", "Runway", "Needed", "Assisted", "Stalled", "Freed", "Timing"],
   ]
 
-  _ = simulation.simulate(scenario.workload, scenario.machine, [setting], now => {
-    for collection in now.runs[0].tick.finished {
-      rows.push(collection_row(collection, timing(collection)))
-    }
-  })
-
+  for collection in take finished { rows.push(collection_row(collection, timing(collection))) }
   if score.runtime.unfinished() is some(collection) {
     rows.push(collection_row(collection, "{timing(collection)} so far"))
   }

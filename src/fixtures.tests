@@ -1,5 +1,11 @@
 // Inputs that several modules' tests share.
+import ./bursts { Burst }
+import ./cases { Case }
+import ./comparison { Scenario }
 import ./lifetimes
+import ./model
+import ./population { StepCount }
+import ./runtime { Machine }
 import ./workload { Workload }
 
 pub const lifetimes_csv = """
@@ -13,4 +19,17 @@ pub const lifetimes_csv = """
 // Reads a trace, given without its header, whose kinds are those above.
 pub fn trace(rows: Str) -> Workload {
   workload.read("duration,bytes,kind\n{rows}", lifetimes.read(lifetimes_csv))
+}
+
+pub fn scenario_of(case: Case) -> Scenario {
+  Scenario {
+    workload: workload.read(case.trace_csv(), lifetimes.read(case.lifetimes_csv())),
+    machine: Machine {
+      scan_speed: case.scan_speed,
+      ceiling: case.ceiling,
+      pause_micros: case.pause,
+      timer: case.timer.map(period => StepCount(period)),
+    },
+    bursts: model.bursts(case).map(((start, end)) => Burst { start, end }),
+  }
 }

@@ -145,10 +145,7 @@ fn print_view(view: View, scenario: Scenario, findings: Findings, print: fn([u8]
     findings.comparison.verdict else return print(summary.report(scenario, findings))
   match view {
     :summary => print(summary.report(scenario, findings))
-    :collections => for at, score in scores {
-      if at > 0 { print("\n") }
-      print(details.collections(scenario, score))
-    }
+    :collections => details.collections(scenario, scores, print)
     :steps => details.steps(scenario, scores, print)
   }
 }
