@@ -1,7 +1,8 @@
 // Plays a trace under several settings side by side. They share one population of objects, since
 // each step is the same useful work under all of them, however long it takes.
 import ./demand
-import ./population { Population, StepCount }
+import ./flow { Flow }
+import ./population { Population }
 import ./runtime { Machine, Runtime, Tick }
 import ./setting { Setting }
 import ./workload { Phase, Workload }
@@ -117,25 +118,35 @@ fn Simulation.play<E>(edit self, phase: Phase, observe: fn(Simulation) fails E) 
 
   claim if succeeds { show_step.calls.size == phase.steps }
 
+  var flows = phase.batches.map(batch => Flow.new(batch, phase.steps))
   for offset in 0..phase.steps {
     invariant @allocated == old @allocated + demand.allocated_after(phase, offset)
+    invariant have_reached(flows, phase, offset)
 
-    @step(phase, offset)
+    @step(phase, offset, edit flows)
     show_step(self, observe)
+  }
+}
+
+// Each of the phase's batches has a flow, which has been through this many of its steps.
+spec fn have_reached(flows: [Flow], phase: Phase, offset: Int) -> Bool {
+  flows.size == phase.batches.size and every at in 0..flows.size {
+    flows[at].has_reached(phase.batches[at], phase.steps, offset)
   }
 }
 
 // A claim can count the calls of a function, but not those of a closure.
 fn show_step<E>(now: Simulation, observe: fn(Simulation) fails E) { observe(now) }
 
-fn Simulation.step(edit self, phase: Phase, offset: Size) {
+fn Simulation.step(edit self, phase: Phase, offset: Size, edit flows: List<Flow>) {
   proved require offset < phase.steps and @population.now < @population.end
+  proved require have_reached(flows, phase, offset)
   proved require demand.births_in(phase, offset, @population.now + 1)
     == demand.births_at(@trace, @population.now + 1)
 
   claim @allocated - old @allocated
     == demand.allocated_after(phase, offset + 1) - demand.allocated_after(phase, offset)
-  claim @population.now == old @population.now + 1
+  claim @population.now == old @population.now + 1 and have_reached(flows, phase, offset + 1)
 
   // Each tick lists just the collections that its run ended in this step.
   claim if @first_excess is none {
@@ -148,7 +159,7 @@ fn Simulation.step(edit self, phase: Phase, offset: Size) {
 
   step = @population.now
   died = @population.age()
-  @born = allocate_part(edit @population, phase, offset)
+  @born = allocate_part(edit @population, phase, offset, edit flows)
   @allocated += @born
   @peak_born = max(@peak_born, @born)
   if @first_excess is not none { return }
@@ -182,24 +193,26 @@ spec fn Run.has_stepped(self, before: Runtime, died: Int, born: Int) -> Bool {
 }
 
 // Allocates what a phase does in one of its steps, and returns the bytes in all.
-fn allocate_part(edit population: Population, phase: Phase, offset: Size) -> Size {
-  proved require offset < phase.steps
+fn allocate_part(
+  edit population: Population,
+  phase: Phase,
+  offset: Size,
+  edit flows: List<Flow>,
+) -> Size {
+  proved require offset < phase.steps and have_reached(flows, phase, offset)
 
+  claim have_reached(flows, phase, offset + 1)
   claim result == demand.allocated_after(phase, offset + 1) - demand.allocated_after(phase, offset)
   claim population.live == old population.live + result and population.now == old population.now
   claim population.peak == max(old population.peak, population.live)
   claim population.births == old population.births + demand.births_in(phase, offset, population.now)
 
   var born = 0
-  for batch in phase.batches {
-    // Rounding the running total spreads the odd bytes over the whole phase.
-    bytes =
-      prorated(batch.bytes, offset + 1, phase.steps) - prorated(batch.bytes, offset, phase.steps)
-    population.allocate(bytes, batch.lifetime)
+  for edit part in flows {
+    bytes = part.next(phase.steps)
+    population.allocate(bytes, part.lifetime)
     born += bytes
   }
 
   born
 }
-
-fn prorated(bytes: Size, done: Size, steps: StepCount) -> Size { Size(i128(bytes) * done / steps) }
