@@ -48,10 +48,36 @@ Under each heap:  . collecting   + the program assists   ! the program is stalle
 It exits with 0 after a comparison, 1 if no tuning can help, 2 for bad input, 3 if output was
 lost, 4 if no setting tried meets the budget, and 141 if its reader closed the pipe.
 
-Six settings take about a second for each hour of a trace, plus the time to read its rows.
-Memory is about 16 bytes for each row and each lifetime of its kind, and up to about 120 MB for each
-hour of the longest lifetime that ends within the trace. Large input is neither refused nor stepped
-more coarsely, so a year's trace takes hours.
+## Time and memory
+Large input is neither refused nor stepped more coarsely, so a year's trace takes hours at the least.
+Time grows with the trace's length, and with the lifetimes, since each of them is aged in every step.
+
+Let **A** be the number of lifetimes that a row's kind has, divided by 50. If kinds differ, take the
+average over the trace's time. Let **S** be the number of settings, which is 6 without `--try`. To
+within a factor of two, each hour of the trace takes this many seconds on one core of a recent server:
+
+| Run | Seconds for each hour | Six settings, 2 lifetimes | 100 | 1,000 |
+|-|-|-:|-:|-:|
+| the summary | A + 0.1 S | 0.6 | 2.6 | 21 |
+| `--view collections` | 2 A + 0.2 S | 1.3 | 5.2 | 41 |
+| `--view steps` | (S + 1) A + 1.5 S | 9.3 | 23 | 149 |
+| `--search` adds, for each ceiling | 7 A + 12 | 12 | 26 | 152 |
+
+A search tries one ceiling if it has a choice there, or the view isn't the summary. Otherwise it tries
+up to seven. If no tuning can help, any run takes about A. Some inputs need an adjustment:
+
+- Double A if a lifetime of over five minutes ends within the trace. Halve it if most lifetimes outlast
+  the trace, or get well under a byte in a step.
+- Each million rows add 0.3 + A seconds in all, to read them.
+- Collecting every step or two, as with `--every 1ms`, doubles the 0.1 S and a search's 12.
+- `--view collections` adds about a second for each million collections, which the summary's Late
+  column counts. Each million after the first also adds A for each hour, up to S - 1 times.
+
+Memory is about 80 bytes for each row, and 16 more for each lifetime of its kind. Add up to about 120 MB
+for each hour of the longest lifetime that ends within the trace. `--view collections` needs about 600
+bytes for each collection of the setting that has the most, and up to 200 MB more. So with `--every 1ms`
+it can take 2 GB for each hour. A search plays 21 settings at a time, and each needs up to 1 MB for a
+60s window and about 60 bytes for each burst.
 
 ## Finding a setting for a budget
 `--budget` says what you can afford, and `--search` looks for a setting that meets it:
@@ -128,11 +154,6 @@ With --ceiling 629145600 (600.0 MiB), choose growth=400,margin=20,assist=25
 `gain`, may do better, or meet a budget that none of these does. A ceiling between two that were tried
 may be enough. **The choice fits only the given trace,** and may miss the budget on any other.
 
-A search costs about 20 times as much as comparing the six presets, or 15 to 20 seconds for each hour
-of a trace. Each other ceiling costs as much again, so one that finds nothing takes up to two minutes
-for each hour. It plays 21 settings at a time, and each needs up to 1 MB for a 60s window and about
-60 bytes for each burst.
-
 ## Collecting on a timer
 Only allocation starts a collection, so a program that goes idle keeps its garbage. In
 examples/idle.csv, `fixed` holds 156.6 MiB of it for ten seconds, and its recovery is `never`.
@@ -168,10 +189,6 @@ A collection is **timed** if the timer starts it in a step where the trigger isn
 `--view collections` marks it `(timer)`. It counts in every figure like any other, and the goal is set
 from its live data. But the trigger keeps its position between the live data and the goal, whatever
 the gain, since a quiet moment says nothing about the runway that a busy one needs.
-
-A short timer can collect in every step, and then a run takes about three times as long.
-`--view collections` needs about 500 bytes for each collection that it lists, so with `--every 1ms` it
-can take 2 GB for each hour of a trace.
 
 ## The two files
 Each row of the trace is a stretch of the program's running time, in whole milliseconds, over which
@@ -325,3 +342,6 @@ recovery with the collections of its run.
 Checked at run time: overflow, indexes, and a few of the code's own assumptions, such as that rounding
 never makes a lifetime's share of a row negative. A failed check would stop the command, and no proof
 rules that out. They're tested with the largest sizes that are accepted.
+
+slow/time.sh checks the table of times, with short and long lifetimes, on the machine that runs it. The
+other adjustments, and the figures for memory, were measured by hand.

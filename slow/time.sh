@@ -9,8 +9,14 @@ folder=$(mktemp -d)
 trap 'rm -r "$folder"' EXIT
 failed=0
 
-# README.md's seconds, from the awk variables hours, lifetimes, settings, view and ceilings.
-estimate='hours * (1 + 17.5 * ceilings)'
+# README.md's table, in awk.
+estimate='
+  aging = lifetimes / 50 * (longest > 5 * 60000 ? 2 : 1)
+  if (view == "summary") per_hour = aging + 0.1 * settings
+  if (view == "collections") per_hour = 2 * aging + 0.2 * settings
+  if (view == "steps") per_hour = (settings + 1) * aging + 1.5 * settings
+  promised = minutes / 60 * (per_hour + ceilings * (7 * aging + 12))
+'
 
 # Takes the trace's minutes, the number of lifetimes and the longest in milliseconds, the view, the
 # number of settings, and how many ceilings a search will try. Any options for the search follow.
@@ -32,9 +38,8 @@ check() {
 
   awk -F '[ms ]' -v minutes="$minutes" -v lifetimes="$lifetimes" -v longest="$longest" \
     -v view="$view" -v settings="$settings" -v ceilings="$ceilings" 'NR == 2 {
-    hours = minutes / 60
     took = $1 * 60 + $2 + $4 * 60 + $5
-    promised = '"$estimate"'
+    '"$estimate"'
     is_off = took > promised * 2 || took < promised / 2
     printf "%s %d min, %d lifetimes up to %d ms, %s, %d settings, %d ceilings: %.1f s for %.1f s\n",
       is_off ? "OFF" : "ok ", minutes, lifetimes, longest, view, settings, ceilings, took, promised
