@@ -1304,6 +1304,24 @@ test "no tuning can help when live data alone exceeds the ceiling" with scenario
   })
 }
 
+test "a kind's percent may have an exponent" with scenarios {
+  expected = """
+    default: growth=100,trigger=70,gain=50,margin=20,assist=50
+
+    No collection was needed.
+
+    Time   0 lost: 0 paused, 0 assisting, 0 stalled
+    Bytes  2,000,000 allocated = 75,000 live + 1,925,000 unreclaimed + 0 freed
+
+    """
+  expect_report(
+    "1s,1000000,a\n1s,1000000,b\n",
+    "a,2.5e0,forever\na,9.750000e+01,20ms\nb,1e2,50ms\n",
+    "--scan 1MiB --ceiling 16MiB --try default --view collections",
+    expected,
+  )
+}
+
 test "a leak of less than a byte in each row still adds up" with scenarios {
   with_tool(() => {
     write_file("lifetimes", "kind,percent,lifetime\na,99,1ms\na,1,forever\n")
