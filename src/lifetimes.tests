@@ -1,3 +1,5 @@
+import ./budget
+
 fn split(rows: Str, bytes: Size) -> List<Batch> {
   mixes = read("kind,percent,lifetime\n{rows}")
   mix = mixes.get("a") else panic("the test gives kind a")
@@ -63,6 +65,33 @@ test "no share shrinks as bytes come one at a time" {
 test "a lifetime is rounded up to at least one step" {
   expect parse_lifetime(each("0", "1ns", "1ms")) == :steps(1)
   expect parse_lifetime("1001us") == :steps(2)
+}
+
+type Exponent = Int where -8 <= it <= 8
+
+// Each percent is written in many ways, with its point moved and an exponent to make up for that.
+test "a kind's percent is read in any spelling, as a budget's is" (
+  units: Units,
+  exponent: Exponent,
+) {
+  digits = units.zero_pad(12) + "0000"
+  point = 8 - exponent
+  power = each("e{exponent}", "E{if exponent < 0 { "-" } else { "+" }}{exponent.abs().zero_pad(2)}")
+  text = "{each("", "+")}{digits[..point]}.{digits[point..]}{power}"
+
+  percent = Percent.units(units)
+  expect budget.parse(["lost={text}"]).lost == percent
+  mixes = read("kind,percent,lifetime\na,{text},1ms\na,{100 - percent},2ms\n")
+  expect mixes.get("a").map(mix => mix.shares[0].percent.units) == units
+}
+
+test "a percent is refused if it's out of range, too fine, or not just a number" {
+  expect mistake("a,{each("1e3", "1.000001e2", "-1e0")},1s\n")
+    == "line 2: percent: must be from 0 to 100"
+  expect mistake("a,{each("100%", "1e2%", "1e-5", "1.00001e0", "1e", "e2", "all")},1s\n")
+    == "line 2: percent: must be a number with at most 4 decimal places"
+  expect mistake("a,,1s\n")
+    == "line 2: percent: is empty, but must be a number with at most 4 decimal places"
 }
 
 test "a mistake is reported with its place" {
