@@ -200,7 +200,8 @@ duration,bytes,kind
 4s,400MiB,request
 ```
 
-The lifetimes say how long each kind's bytes stay live. A kind's percents add up to 100.
+The lifetimes say how long each kind's bytes stay live. A kind's percents add up to 100. Each is
+written like a budget's, such as `2.5` or `9.75e+01`, but with no `%` sign.
 
 ```
 kind,percent,lifetime

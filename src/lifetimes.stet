@@ -6,7 +6,7 @@ import time
 import ./population { Lifetime, StepCount }
 
 pub type Percent = Decimal(4)
-pub type Portion = Percent where 0 <= it <= 100, "must be from 0 to 100"
+pub type Portion = Percent where 0 <= it <= 100
 
 // The part of a kind's bytes that has one lifetime.
 pub data Share { percent: Portion, lifetime: Lifetime }
@@ -21,18 +21,19 @@ pub type Mix { shares: List<Share> }
 // A mistake in one of the user's files.
 pub data BadInput { message: Text }
 
-data Row { kind: Text, percent: Portion, lifetime: Text }
+data Row { kind: Text, percent: Text, lifetime: Text }
 Row is csv.Csv
 
 // Returns the mix of each kind, by its name.
 pub fn read(text: Str) -> Map<Text, Mix> {
   var shares_by_kind = Map<Text, List<Share>>()
   each_row<Row>(text, (line, row) => {
+    percent = parse_portion(row.percent, line)
     lifetime = parse_lifetime(row.lifetime) else fail BadInput {
       message: "line {line}: lifetime: must be forever or a time of up to 292 years, as in 20ms or 36h",
     }
 
-    shares_by_kind.get_or_insert(row.kind, []).push(Share { percent: row.percent, lifetime })
+    shares_by_kind.get_or_insert(row.kind, []).push(Share { percent, lifetime })
   })
 
   var mixes = Map<Text, Mix>()
@@ -63,6 +64,18 @@ pub fn each_row<T: csv.Csv + Owned>(text: Str, handle: fn(Size, T) fails BadInpu
       BadInput(e) => fail e
     }
   }
+}
+
+// Reads a percent as a budget does. The csv package would refuse one such as 1e2.
+fn parse_portion(text: Str, line: Size) -> Portion {
+  percent = Percent.read(text) else {
+    remark = if text.is_empty() { "is empty, but " } else { "" }
+    fail BadInput {
+      message: "line {line}: percent: {remark}must be a number with at most 4 decimal places",
+    }
+  }
+
+  Portion.of(percent) else fail BadInput { message: "line {line}: percent: must be from 0 to 100" }
 }
 
 // Rounds up to whole steps, so that an object is never taken for dead too early. Even one that dies
