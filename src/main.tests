@@ -1322,6 +1322,38 @@ test "a kind's percent may have an exponent" with scenarios {
   )
 }
 
+test "a size's fraction of a byte is dropped, in the trace and in options" with scenarios {
+  expected = """
+    default: growth=100,trigger=70,gain=50,margin=20,assist=50
+
+      Start  Live  Heap  Goal  Runway  Needed  Assisted  Stalled  Freed  Timing
+    3.999 s   2 B   2 B   3 B     1 B     1 B         0        0    0 B  on time
+
+    Time   100 us lost: 100 us paused, 0 assisting, 0 stalled
+    Bytes  3 allocated = 3 live + 0 unreclaimed + 0 freed
+
+    """
+  expect_report(
+    "1s,0.0009KiB,\n1s,1.5B,a\n1s,0.5B,a\n1s,2.999B,a\n",
+    "a,100,forever\n",
+    "--scan 1MiB --ceiling 3.9B --try default --burst 1000.5B --view collections",
+    expected,
+  )
+}
+
+test "a size that drops to 0 is treated like 0" with scenarios {
+  option = each(
+    "--scan 1 --ceiling ",
+    "--ceiling 1000 --scan ",
+    "--scan 1 --ceiling 1000 --burst ",
+    "--scan 1 --ceiling 1000 --budget memory=",
+  )
+  with_tool(() => {
+    expect run_command("trace lifetimes {option}{each("0.5B", "0.0009KiB")}")
+      == run_command("trace lifetimes {option}0")
+  })
+}
+
 test "a leak of less than a byte in each row still adds up" with scenarios {
   with_tool(() => {
     write_file("lifetimes", "kind,percent,lifetime\na,99,1ms\na,1,forever\n")
