@@ -1,9 +1,53 @@
+import big { Nat }
+
 test "sizes are read in decimal and binary units" {
   expect ByteSize.read("4096") == ByteSize { bytes: 4096 }
   expect ByteSize.read("500kB") == ByteSize { bytes: 500_000 }
   expect ByteSize.read("1.5MiB") == ByteSize { bytes: 1_572_864 }
   expect ByteSize.read("64PiB") == ByteSize { bytes: 1 << 56 }
   expect ByteSize.read(each("", "-1", "0.5", "lots", "65PiB")) is none
+}
+
+const written_units: List<(Text, Int)> = [
+  ("B", 1),
+  (" b", 1),
+  ("kB", 1000),
+  ("KiB", 1 << 10),
+  ("M", 1_000_000),
+  (" Gi", 1 << 30),
+  ("TB", 1_000_000_000_000),
+  ("PiB", 1 << 50),
+]
+
+type Digit = Int where 0 <= it <= 9
+type Digits = List<Digit> where 1 <= it.size <= 30
+type Places = Int where 0 <= it <= 45
+
+// The number is the digits over 10 to the power of the places, however it's written.
+test "a size with a unit is its exact value, rounded down" (drawn: Digits, places: Places) {
+  (name, unit) = each(written_units)
+  digits = drawn.map(digit => "{digit}").join("").pad_start(places, '0')
+  point = digits.size - places
+  number = each("{digits[..point]}.{digits[point..]}", "{digits}e-{places}", "0.{digits}E+{point}")
+
+  exact = (Nat.parse_decimal(digits) else panic("they're digits")).mul(Nat.from_u64(u64(unit)))
+  division = exact.div_rem(Nat.from_u64(10).pow(places)) else panic("a power of ten isn't 0")
+  bytes = division.quotient.to_u64().map(whole => Size.of(whole)) else none
+  expect ByteSize.read("{number}{name}")?.bytes == bytes
+  expect ByteSize.read("-{number}{name}") is none
+  if not division.remainder.is_zero() and unit == 1 { expect ByteSize.read(number) is none }
+}
+
+test "the fraction is dropped before the limit applies, and with any exponent" {
+  expect ByteSize.read(each("72057594037927936.9B", "64.0000000000000001PiB"))?.bytes == 1 << 56
+  expect ByteSize.read(each("1e-400PiB", "1e-99999999999999999999B", "0e99999B"))?.bytes == 0
+  expect ByteSize.read("1234567890123456789012e-19kB")?.bytes == 123_456
+  expect ByteSize.read(each("72057594037927937.1B", "1.5e17B", "1.5e99999999999999999999B")) is none
+}
+
+test "a fraction doesn't excuse a missing number, a sign or a wrong unit" {
+  expect ByteSize.read(each("B", ".B", "1.5 ", "1.5e", "1.5.5B", "+1.5B", "-0.0B", "1.5BB", "1.5m"))
+    is none
 }
 
 expect size_text(1023) == "1023 B"
