@@ -33,8 +33,9 @@ The owner has decided these:
 - The step is one millisecond.
 - Large input is neither refused nor stepped more coarsely. README.md's figures for time and memory
   are the warning.
-- A fraction of a byte in a size with a unit (1.1KiB), or of a nanosecond in a time in the files, is
-  dropped before any other rule applies. The files take no days.
+- A fraction of a byte in a size with a unit (1.1KiB or 1.5B), in the trace or an option, is dropped
+  before any other rule applies. So is a fraction of a nanosecond in a time in the files. A bare 1.5
+  and any negative size are refused. The files take no days.
 - Objects don't age during a stall, so live data is the same under every setting.
 - The collector has a core of its own. The program loses time only to pauses, assists and stalls.
 - The ceiling is hard: the program stalls rather than cross it.

@@ -193,6 +193,7 @@ the gain, since a quiet moment says nothing about the runway that a busy one nee
 ## The two files
 Each row of the trace is a stretch of the program's running time, in whole milliseconds, over which
 it allocates evenly. An idle row has 0 bytes, and needs no kind. `MB` is 1000², and `MiB` is 1024².
+A size with a unit loses any fraction of a byte, here or in an option, so `1.5B` is 1 and `0.5B` is 0.
 
 ```
 duration,bytes,kind

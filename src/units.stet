@@ -1,4 +1,5 @@
 // Sizes and times, as people write and read them.
+import decimal
 import settings
 
 // The model's clock. An Int would overflow on a huge heap that is scanned very slowly.
@@ -17,8 +18,42 @@ pub ByteSize is FromText {
   misfit = "must be a size such as 4096, 500kB or 64MiB, up to 64PiB"
 
   fn read(text: Str) -> ByteSize? {
-    ByteSize { bytes: try Size.of(try settings.SizeBase.decimal.parse_size(text)) }
+    ByteSize { bytes: try (plain_size(text) else size_with_unit(text)) }
   }
+}
+
+// This is quick and reads most sizes. But it refuses a fraction of a B, less than a byte of any
+// unit, and more digits than fit in an Int.
+fn plain_size(text: Str) -> Size? { Size.of(try settings.SizeBase.decimal.parse_size(text)) }
+
+const unit_characters = ascii_set_where(c => c is 'a'..='z' | 'A'..='Z' | ' ')
+
+// Reads any number of a unit, and drops the fraction of a byte.
+fn size_with_unit(text: Str) -> Size? {
+  number = text.trim_end_chars(unit_characters)
+  unit = text[number.size..]
+  if unit.is_blank() or number.get(0) is some('+' | '-') { return none }
+  whole_bytes(try decimal.split(number), try plain_size("1{unit}"))
+}
+
+fn whole_bytes(number: decimal.Written, unit: Size) -> Size? {
+  (digits, scale) = number.significant()
+  point = digits.size + scale  // This is negative if zeros come between it and the digits.
+  whole_digits = digits.first_bytes(max(point, 0))
+  whole = try decimal.from_digits(try "0{whole_digits}".to_int(), max(scale, 0), 0)
+
+  // Long multiplication of the fraction, from its last digit. Only what's carried is whole bytes.
+  var carried = 0
+  for digit in reverse digits.bytes[whole_digits.size..] {
+    carried = (carried + Int(digit - '0') * unit) / 10
+  }
+
+  for _ in point..0 {
+    if carried == 0 { break }
+    carried /= 10
+  }
+
+  Size.of(i128(whole) * unit + carried)
 }
 
 fn rounded_tenths(amount: i128, unit: i128) -> i128 {
