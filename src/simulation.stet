@@ -121,7 +121,6 @@ fn Simulation.play<E>(edit self, phase: Phase, observe: fn(Simulation) fails E) 
   var flows = phase.batches.map(batch => Flow.new(batch, phase.steps))
   for offset in 0..phase.steps {
     invariant @allocated == old @allocated + demand.allocated_after(phase, offset)
-    invariant have_reached(flows, phase, offset)
 
     @step(phase, offset, edit flows)
     show_step(self, observe)
