@@ -64,7 +64,8 @@ within a factor of two, each hour of the trace takes this many seconds on one co
 | `--search` adds, for each ceiling | 7 A + 12 | 12 | 26 | 152 |
 
 A search tries one ceiling if it has a choice there, or the view isn't the summary. Otherwise it tries
-up to seven. If no tuning can help, any run takes about A. Some inputs need an adjustment:
+up to seven. If no tuning can help, no view or search takes longer than the summary. Some inputs need
+an adjustment:
 
 - Double A if a lifetime of over five minutes ends within the trace. Halve it if most lifetimes outlast
   the trace, or get well under a byte in a step.
