@@ -16,7 +16,17 @@ fn with_tool(scene: fn()) {
   scenarios.run(main, autostart: false, files: files, scene)
 }
 
-fn refusal(message: Str) -> CommandResult {
+// Runs a scene on the two files of a drawn case.
+fn with_case(case: Case, scene: fn()) {
+  with_tool(() => {
+    write_file("trace", case.trace_csv())
+    write_file("lifetimes", case.lifetimes_csv())
+    scene()
+  })
+}
+
+// How the command ends if its input is bad.
+fn refused_with(message: Str) -> CommandResult {
   CommandResult { exit_code: 2, stderr: "gcpace: {message}\n" }
 }
 
@@ -66,7 +76,7 @@ test "two settings are compared, with figures worked out by hand" with scenarios
 const calm_after_burst = "duration,bytes,kind\n1ms,400,cache\n1ms,300,scratch\n40ms,400,scratch\n"
 
 const four_triggers =
-  "--try gain=0,trigger=90 --try gain=0 --try gain=0,trigger=100 " + "--try gain=0,trigger=0"
+  "--try gain=0,trigger=90 --try gain=0 --try gain=0,trigger=100 --try gain=0,trigger=0"
 
 test "settings are compared by their recovery after a burst" with scenarios {
   with_tool(() => {
@@ -147,7 +157,7 @@ const until_second_burst = "1s,60MiB,cache\n4s,400MiB,request\n600ms,540MiB,uplo
 const server_trace = until_second_burst + "5s,500MiB,request\n"
 
 const server_lifetimes =
-  "cache,100,forever\nrequest,90,10ms\nrequest,10,500ms\n" + "upload,70,20ms\nupload,30,400ms\n"
+  "cache,100,forever\nrequest,90,10ms\nrequest,10,500ms\nupload,70,20ms\nupload,30,400ms\n"
 
 test "a setting that is never late has a recovery of 0, and wins" with scenarios {
   expected = """
@@ -614,7 +624,8 @@ test "if nothing meets the budget, the search names a higher ceiling that helps"
   )
 }
 
-test "the search says if no higher ceiling helps" with scenarios {
+test "the search says if no other ceiling helps, when the live data exceeds the memory limit"
+    with scenarios {
   expected = """
     Trace    0.460 s of work, 64.0 MiB allocated, at most 6.0 MiB live
     Machine  24.0 MiB ceiling, scans 500.0 MiB/s, pauses 100 us for each collection
@@ -837,21 +848,23 @@ test "with no choice every view exits with 4, and only the summary says more" wi
 
 test "a bad budget or window is refused, and so is a window or a search with no budget"
     with scenarios {
-  bad_window = refusal("--window: must be whole milliseconds from 1ms to 60s (see --help)")
+  bad_window = refused_with("--window: must be whole milliseconds from 1ms to 60s (see --help)")
   with_tool(() => {
     expect run_command("{small} --budget=")
-      == refusal("--budget: expected LIMIT=VALUE, as in lost=2%,delay=40ms")
+      == refused_with("--budget: expected LIMIT=VALUE, as in lost=2%,delay=40ms")
     expect run_command("{small} --budget lost=1 --budget lost=1")
-      == refusal("--budget: lost is given twice")
-    expect run_command("{small} --window 100ms") == refusal("--window needs --budget (see --help)")
-    expect run_command("{small} --search") == refusal("--search needs --budget (see --help)")
+      == refused_with("--budget: lost is given twice")
+    expect run_command("{small} --window 100ms")
+      == refused_with("--window needs --budget (see --help)")
+    expect run_command("{small} --search") == refused_with("--search needs --budget (see --help)")
     for window in ["0", "999us", "1.5ms", "60001ms"] {
       expect run_command("{small} --budget lost=1 --window {window}") == bad_window
     }
 
     for window in ["-1ms", "100", "1.0000001ms"] {
-      expect run_command("{small} --budget lost=1 --window={window}")
-        == refusal("--window has to be a length of time, such as 250ms, 30s or 1h30m (see --help)")
+      expect run_command("{small} --budget lost=1 --window={window}") == refused_with(
+        "--window has to be a length of time, such as 250ms, 30s or 1h30m (see --help)"
+      )
     }
   })
 }
@@ -988,7 +1001,7 @@ test "the timer frees an idle program's garbage, so that it recovers" with scena
     """
   expect_report(
     "1s,60MiB,cache\n4s,400MiB,request\n600ms,540MiB,upload\n10400ms,0,\n",
-    "cache,100,forever\nrequest,90,10ms\nrequest,10,500ms\nupload,70,20ms\nupload,30,400ms\n",
+    server_lifetimes,
     "--scan 400MiB --ceiling 600MiB --try default --try fixed --try roomy --burst 300MiB "
       + "--every 7s",
     expected,
@@ -1168,12 +1181,13 @@ test "a timer is refused unless it's whole milliseconds, and at least one" with 
   with_tool(() => {
     for period in ["0", "0s", "999us", "1500us", "1.5ms"] {
       expect run_command("{small} --every {period}")
-        == refusal("--every: must be whole milliseconds, and at least 1ms (see --help)")
+        == refused_with("--every: must be whole milliseconds, and at least 1ms (see --help)")
     }
 
     for period in ["", "-1ms", "100", "1.0000001ms", "forever"] {
-      expect run_command("{small} --every={period}")
-        == refusal("--every has to be a length of time, such as 250ms, 30s or 1h30m (see --help)")
+      expect run_command("{small} --every={period}") == refused_with(
+        "--every has to be a length of time, such as 250ms, 30s or 1h30m (see --help)"
+      )
     }
   })
 }
@@ -1413,9 +1427,7 @@ test "the help describes the timer" with scenarios {
 
 // Runs the command on a drawn case, and compares all that it prints.
 fn expect_view(case: Case, view: View, wanted: CommandResult) {
-  with_tool(() => {
-    write_file("trace", case.trace_csv())
-    write_file("lifetimes", case.lifetimes_csv())
+  with_case(case, () => {
     expect run_command("{case.arguments()} --view {view.name}") == wanted
   })
 }
@@ -1452,9 +1464,7 @@ test "a summary warns if any scan misses over a tenth of the most live data" (se
   live = model.live_by_step(case)
   cycles = case.settings.flat_map(knobs => model.play(case, knobs).cycles)
   missed = cycles.map(cycle => live[cycle.start_step] - cycle.live).max() else 0
-  with_tool(() => {
-    write_file("trace", case.trace_csv())
-    write_file("lifetimes", case.lifetimes_csv())
+  with_case(case, () => {
     if live.all(bytes => missed * 10 > bytes) {
       expect run_command(case.arguments()).stdout.contains("\nCaution  ")
     }
@@ -1516,9 +1526,7 @@ test "a setting that a search names meets the budget when it's run alone" (seed:
     with scenarios {
   set_time_limit(120s)
   case = model_budget.draw_search(seed)
-  with_tool(() => {
-    write_file("trace", case.trace_csv())
-    write_file("lifetimes", case.lifetimes_csv())
+  with_case(case, () => {
     if advised(run_command(case.arguments()).stdout, case.ceiling) is some((ceiling, name)) {
       alone = Case { ..case, ceiling, settings: [], searches: false }
       result = run_command("{alone.arguments()} --try {name}")
@@ -1534,9 +1542,7 @@ test "a search never gives up on a budget that a preset meets, here or at the me
   set_time_limit(120s)
   case = model_budget.draw_search(seed)
   presets = Case { ..case, settings: [], searches: false }
-  with_tool(() => {
-    write_file("trace", case.trace_csv())
-    write_file("lifetimes", case.lifetimes_csv())
+  with_case(case, () => {
     if run_command(presets.arguments()).exit_code == 0 {
       expect run_command("{case.arguments()} --view {View.all[seed % 3].name}").exit_code == 0
     }
@@ -1601,14 +1607,16 @@ test "a search ends, and says what it found, for extreme sizes, speeds and limit
 
 test "bad input is refused, with its place" with scenarios {
   with_tool(() => {
-    expect run_command("x lifetimes --scan 1 --ceiling 1") == refusal("x: no such file or folder")
+    expect run_command("x lifetimes --scan 1 --ceiling 1")
+      == refused_with("x: no such file or folder")
     expect run_command("lifetimes trace --scan 1 --ceiling 1")
-      == refusal("trace: line 2: percent: there's no column with this name")
+      == refused_with("trace: line 2: percent: there's no column with this name")
     expect run_command("{small} --try gain=101")
-      == refusal("--try gain=101: gain can't be over 100")
+      == refused_with("--try gain=101: gain can't be over 100")
 
     write_file("trace", "duration,bytes,kind\n1s,1,other\n")
-    expect run_command(small) == refusal(`trace: line 2: kind: no lifetimes are given for "other"`)
+    expect run_command(small)
+      == refused_with(`trace: line 2: kind: no lifetimes are given for "other"`)
   })
 }
 
@@ -1631,11 +1639,12 @@ test "each time in the files may be as long as its refusal says" with scenarios 
 test "a machine that can't run anything is refused" with scenarios {
   with_tool(() => {
     expect run_command("trace lifetimes --scan 0 --ceiling 1")
-      == refusal("--scan: must be at least one byte (see --help)")
+      == refused_with("--scan: must be at least one byte (see --help)")
     expect run_command("trace lifetimes --scan 1 --ceiling 0")
-      == refusal("--ceiling: must be at least one byte (see --help)")
-    expect run_command("trace lifetimes --scan 1 --ceiling 1 --pause=-1s")
-      == refusal("--pause has to be a length of time, such as 250ms, 30s or 1h30m (see --help)")
+      == refused_with("--ceiling: must be at least one byte (see --help)")
+    expect run_command("trace lifetimes --scan 1 --ceiling 1 --pause=-1s") == refused_with(
+      "--pause has to be a length of time, such as 250ms, 30s or 1h30m (see --help)"
+    )
   })
 }
 
