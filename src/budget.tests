@@ -1,7 +1,4 @@
-fn refusal(texts: [Text]) -> Text {
-  _ = parse(texts) catch e { return e.message }
-  "accepted"
-}
+import ./fixtures { mistake }
 
 test "every limit is read, in any order and from any of the texts" {
   expect parse(["recovery=1.5s,scanning=250.0001", "memory=64MiB", "delay=40us,lost=2.5%"])
@@ -14,16 +11,18 @@ test "any limit may be 0" {
 }
 
 test "a budget that's empty, or has an empty or unknown limit, is refused" {
-  expect refusal(["memory=1", each("", ",", "lost", "lost=1,", ",lost=1", "lost=1,,delay=1s")])
-    == "expected LIMIT=VALUE, as in lost=2%,delay=40ms"
-  expect refusal([each("pause=1ms", "=1", "Lost=1", "lost=1, delay=1s")])
+  expect mistake(() => parse([
+    "memory=1",
+    each("", ",", "lost", "lost=1,", ",lost=1", "lost=1,,delay=1s"),
+  ])) == "expected LIMIT=VALUE, as in lost=2%,delay=40ms"
+  expect mistake(() => parse([each("pause=1ms", "=1", "Lost=1", "lost=1, delay=1s")]))
     == "the limits are memory, lost, delay, scanning and recovery"
 }
 
 test "a limit can't be given twice" {
   name = each(Limit.all).name
-  expect refusal(["{name}=0,{name}=0"]) == "{name} is given twice"
-  expect refusal(["{name}=0", "{name}=0"]) == "{name} is given twice"
+  expect mistake(() => parse(["{name}=0,{name}=0"])) == "{name} is given twice"
+  expect mistake(() => parse(["{name}=0", "{name}=0"])) == "{name} is given twice"
 }
 
 test "a value that's negative or malformed is refused, with the form that it should have" {
@@ -35,7 +34,8 @@ test "a value that's negative or malformed is refused, with the form that it sho
     :recovery => (Limit.recovery, each("-1s", "never", "1.0000001s"))
   }
 
-  expect refusal(["{limit.name}={each(value, "")}"]) == "{limit.name} must be {limit.form}"
+  expect mistake(() => parse(["{limit.name}={each(value, "")}"]))
+    == "{limit.name} must be {limit.form}"
 }
 
 const sample = Trial {

@@ -1,11 +1,13 @@
-// Inputs that several modules' tests share.
+// Inputs and helpers that several modules' tests share.
+import ./budget { BadBudget }
 import ./bursts { Burst }
 import ./cases { Case }
 import ./comparison { Scenario }
-import ./lifetimes
+import ./lifetimes { BadInput }
 import ./model
 import ./population { StepCount }
 import ./runtime { Machine }
+import ./setting { BadSetting }
 import ./workload { Workload }
 
 pub const lifetimes_csv = """
@@ -32,4 +34,17 @@ pub fn scenario_of(case: Case) -> Scenario {
     },
     bursts: model.bursts(case).map(((start, end)) => Burst { start, end }),
   }
+}
+
+// Returns the message with which a reader refuses its input.
+pub fn mistake<T>(read: fn() -> T fails BadInput | BadSetting | BadBudget) -> Text {
+  _ = read() catch failure {
+    return match failure {
+      BadInput(e) => e.message
+      BadSetting(e) => e.message
+      BadBudget(e) => e.message
+    }
+  }
+
+  panic("the input was accepted")
 }

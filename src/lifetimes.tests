@@ -1,14 +1,12 @@
 import ./budget
+import ./fixtures { mistake }
+
+fn read_rows(rows: Str) -> Map<Text, Mix> { read("kind,percent,lifetime\n{rows}") }
 
 fn split(rows: Str, bytes: Size) -> List<Batch> {
-  mixes = read("kind,percent,lifetime\n{rows}")
+  mixes = read_rows(rows)
   mix = mixes.get("a") else panic("the test gives kind a")
   mix.split(bytes)
-}
-
-fn mistake(rows: Str) -> Text {
-  _ = read("kind,percent,lifetime\n{rows}") catch e { return e.message }
-  panic("the file was accepted")
 }
 
 test "bytes are divided among a kind's lifetimes" {
@@ -81,23 +79,26 @@ test "a kind's percent is read in any spelling, as a budget's is" (
 
   percent = Percent.units(units)
   expect budget.parse(["lost={text}"]).lost == percent
-  mixes = read("kind,percent,lifetime\na,{text},1ms\na,{100 - percent},2ms\n")
+  mixes = read_rows("a,{text},1ms\na,{100 - percent},2ms\n")
   expect mixes.get("a").map(mix => mix.shares[0].percent.units) == units
 }
 
 test "a percent is refused if it's out of range, too fine, or not just a number" {
-  expect mistake("a,{each("1e3", "1.000001e2", "-1e0")},1s\n")
+  expect mistake(() => read_rows("a,{each("1e3", "1.000001e2", "-1e0")},1s\n"))
     == "line 2: percent: must be from 0 to 100"
-  expect mistake("a,{each("100%", "1e2%", "1e-5", "1.00001e0", "1e", "e2", "all")},1s\n")
-    == "line 2: percent: must be a number with at most 4 decimal places"
-  expect mistake("a,,1s\n")
+  expect mistake(
+    () => read_rows("a,{each("100%", "1e2%", "1e-5", "1.00001e0", "1e", "e2", "all")},1s\n")
+  ) == "line 2: percent: must be a number with at most 4 decimal places"
+  expect mistake(() => read_rows("a,,1s\n"))
     == "line 2: percent: is empty, but must be a number with at most 4 decimal places"
 }
 
 test "a mistake is reported with its place" {
-  expect mistake("a,60,1s\na,39.5,2s\n") == `the percents of "a" add up to 99.5, and not 100`
-  expect mistake("a,100,{each("-1ms", "5", "soon")}\n")
+  expect mistake(() => read_rows("a,60,1s\na,39.5,2s\n"))
+    == `the percents of "a" add up to 99.5, and not 100`
+  expect mistake(() => read_rows("a,100,{each("-1ms", "5", "soon")}\n"))
     == "line 2: lifetime: must be forever or a time of up to 292 years, as in 20ms or 36h"
-  expect mistake("a,101,1s\na,-1,1s\n") == "line 2: percent: must be from 0 to 100"
-  expect mistake("a,100\n") == "line 2: a row has a different number of cells than the header"
+  expect mistake(() => read_rows("a,101,1s\na,-1,1s\n")) == "line 2: percent: must be from 0 to 100"
+  expect mistake(() => read_rows("a,100\n"))
+    == "line 2: a row has a different number of cells than the header"
 }

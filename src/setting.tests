@@ -1,7 +1,4 @@
-fn mistake(text: Str) -> Text {
-  _ = parse(text) catch e { return e.message }
-  panic("the setting was accepted")
-}
+import ./fixtures { mistake }
 
 test "a setting changes the default, or the preset that it starts with" {
   expect parse("fixed") == Setting { name: "fixed", trigger: 90, gain: 0 }
@@ -12,11 +9,12 @@ test "a setting changes the default, or the preset that it starts with" {
 }
 
 test "a mistake says what is allowed" {
-  expect mistake(each("", "fast", "gain=1,lean", "lean,")).starts_with("expected KNOB=PERCENT")
-  expect mistake("speed=3") == "the knobs are growth, trigger, gain, margin and assist"
-  expect mistake("growth={each("", "-1", "1.5")}")
+  expect mistake(() => parse(each("", "fast", "gain=1,lean", "lean,")))
+    .starts_with("expected KNOB=PERCENT")
+  expect mistake(() => parse("speed=3")) == "the knobs are growth, trigger, gain, margin and assist"
+  expect mistake(() => parse("growth={each("", "-1", "1.5")}"))
     == "growth must be a whole percentage, such as 50"
-  expect mistake("assist=101") == "assist can't be over 100"
+  expect mistake(() => parse("assist=101")) == "assist can't be over 100"
 }
 
 test "a setting's knobs read back as they are written" (setting: Setting) {

@@ -1,9 +1,4 @@
-import ./fixtures { trace }
-
-fn mistake(rows: Str) -> Text {
-  _ = trace(rows) catch e { return e.message }
-  panic("the trace was accepted")
-}
+import ./fixtures { mistake, trace }
 
 test "each row becomes a phase" {
   workload = trace("10ms,1KiB,cache\r\n\r\n1.5s, 2kB, request\r\n1m,0,\r\n")
@@ -22,18 +17,18 @@ test "each row becomes a phase" {
 }
 
 test "a mistake is reported with its place" {
-  expect mistake("") == "the trace has no rows"
-  expect mistake("1s,1,cache\n{each("0", "-1s", "1500us", "10", "")},1,cache")
+  expect mistake(() => trace("")) == "the trace has no rows"
+  expect mistake(() => trace("1s,1,cache\n{each("0", "-1s", "1500us", "10", "")},1,cache"))
     == "line 3: duration: must be whole milliseconds from 1ms to 292 years, as in 250ms or 36h"
-  expect mistake("1s,-1,cache")
+  expect mistake(() => trace("1s,-1,cache"))
     == "line 2: bytes: must be a size such as 4096, 500kB or 64MiB, up to 64PiB"
-  expect mistake("1s,1,other") == `line 2: kind: no lifetimes are given for "other"`
+  expect mistake(() => trace("1s,1,other")) == `line 2: kind: no lifetimes are given for "other"`
 }
 
 test "totals that are too large to count are refused" {
-  expect mistake("1s,64PiB,cache\n1s,1,cache")
+  expect mistake(() => trace("1s,64PiB,cache\n1s,1,cache"))
     == "line 3: the trace allocates more than 64 PiB in all"
-  expect mistake("2500000h,0,\n".repeat(8007))
+  expect mistake(() => trace("2500000h,0,\n".repeat(8007)))
     == "line 8008: the trace lasts more than two million years"
 }
 
