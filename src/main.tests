@@ -1,12 +1,11 @@
 // Runs the real main on a simulated machine. The tests that use these helpers are in end_to_end/,
 // with a file for each subject.
-import server/scenarios { CommandResult, run_command, start_command, write_file }
+import server/scenarios { CommandResult, run_command, write_file }
 import ./cases { Case }
 import ./fixtures
 import ./model
 import ./model_budget
 import ./model_views
-import ./end_to_end/inputs { calm_after_burst }
 
 // The collector scans 100 bytes a step, so the cache takes four steps. The first collection starts
 // on the third step, two steps before the heap is full.
@@ -56,38 +55,6 @@ pub fn last_cell(report: Str, first_cell: Str) -> Text {
   cell.trim()
 }
 
-test "two settings are compared, with figures worked out by hand" with scenarios {
-  expected = """
-    Trace    0.005 s of work, 1.1 KiB allocated, at most 700 B live
-    Machine  1000 B ceiling, scans 97.7 KiB/s, pauses 50 us for each collection
-    Bursts   0.000 s to 0.001 s
-    Caution  one step allocates up to 400 B, so live data and scans may be off by that much
-
-    Setting  Peak memory       Lost time  Stalled  Longest pause    Late  Recovery
-    default       1000 B  1.3 ms (20.2%)        0         833 us  2 of 2     never
-    unaided       1000 B  2.1 ms (29.1%)   2.0 ms         2.0 ms  1 of 1     never
-
-    Least memory      all alike
-    Least lost time   default
-    Fastest recovery  none recovered before the trace ended
-
-                0 0.005 s
-    allocation  █▆▃▃▃
-    live data   ▄▆▅▅▅
-    default     ▄▆▇█▇
-                  +++
-    unaided     ▄▆▇█▇
-                  ..!
-
-    A full bar is 1000 B, or an allocation rate of 390.6 KiB/s.
-    Under each heap:  . collecting   + the program assists   ! the program is stalled
-
-    """
-  with_tool(() => {
-    expect run_command("{small} --try default --try unaided") == CommandResult { stdout: expected }
-  })
-}
-
 test "a bad budget or window is refused, and so is a window or a search with no budget"
     with scenarios {
   bad_window = refused_with("--window: must be whole milliseconds from 1ms to 60s (see --help)")
@@ -111,106 +78,6 @@ test "a bad budget or window is refused, and so is a window or a search with no 
   })
 }
 
-test "a budget that's met on scans of nothing comes with a caution" with scenarios {
-  expected = """
-    Trace    10.000 s of work, 9.3 GiB allocated, at most 976.6 KiB live
-    Machine  61.0 MiB ceiling, scans 381.5 MiB/s, pauses 100 us for each collection
-    Bursts   none
-    Caution  one step allocates up to 976.6 KiB, so live data and scans may be off by that much
-
-    Setting  Peak memory        Lost time  Stalled  Longest pause       Late  Recovery
-    default      2.9 MiB  499.9 ms (4.8%)        0         100 us  0 of 4999         -
-
-    Setting  Delay in 100 ms  Scanning  Misses
-    default           5.0 ms      0.0%  -
-
-    Choose default
-
-                0                                                       10.000 s
-    allocation  ████████████████████████████████████████████████████████████████
-    live data   ▁▁▁▁▁▁▁▁▁▁▁▁▁▁▁▁▁▁▁▁▁▁▁▁▁▁▁▁▁▁▁▁▁▁▁▁▁▁▁▁▁▁▁▁▁▁▁▁▁▁▁▁▁▁▁▁▁▁▁▁▁▁▁▁
-    default     ▁▁▁▁▁▁▁▁▁▁▁▁▁▁▁▁▁▁▁▁▁▁▁▁▁▁▁▁▁▁▁▁▁▁▁▁▁▁▁▁▁▁▁▁▁▁▁▁▁▁▁▁▁▁▁▁▁▁▁▁▁▁▁▁
-                ................................................................
-
-    A full bar is 61.0 MiB, or an allocation rate of 953.7 MiB/s.
-    Under each heap:  . collecting   + the program assists   ! the program is stalled
-
-    """
-  expect_report(
-    "10s,10GB,a\n",
-    "a,100,1ms\n",
-    "--scan 400MB --ceiling 64MB --try default --budget lost=5,scanning=10",
-    expected,
-  )
-}
-
-test "the caution is given even if no tuning can help" with scenarios {
-  expected = """
-    Trace    0.100 s of work, 95.4 MiB allocated, at most 8.6 MiB live
-    Machine  8.1 MiB ceiling, scans 953.7 MiB/s, pauses 100 us for each collection
-    Bursts   none
-    Caution  one step allocates up to 976.6 KiB, so live data and scans may be off by that much
-
-    No tuning can help: live data alone exceeds the ceiling at 0.008 s.
-    It peaks at 9,000,000 bytes, and the ceiling is 8,500,000.
-    Raise the ceiling, or have the program keep less.
-
-                0                                                        0.100 s
-    allocation  ████████████████████████████████████████████████████████████████
-    live data   ▂▄▅▇████████████████████████████████████████████████████████████
-
-    A full bar is 8.6 MiB, or an allocation rate of 953.7 MiB/s.
-
-    """
-  expect_report(
-    "100ms,100MB,a\n",
-    "a,100,9ms\n",
-    "--scan 1GB --ceiling 8500kB",
-    expected,
-    exit_code: 1,
-  )
-}
-
-test "a step that allocates exactly a tenth of the live data needs no caution" with scenarios {
-  expected = """
-    Trace    0.100 s of work, 95.4 MiB allocated, at most 9.5 MiB live
-    Machine  61.0 MiB ceiling, scans 953.7 MiB/s, pauses 100 us for each collection
-    Bursts   none
-
-    Setting  Peak memory        Lost time  Stalled  Longest pause      Late  Recovery
-    default     17.2 MiB  49.9 ms (33.3%)        0         1.1 ms  22 of 24         -
-
-                0                                                        0.100 s
-    allocation  ████████████████████████████████████████████████████████████████
-    live data   ▁▁▁▁▁▂▂▂▂▂▂▂▂▂▂▂▂▂▂▂▂▂▂▂▂▂▂▂▂▂▂▂▂▂▂▂▂▂▂▂▂▂▂▂▂▂▂▂▂▂▂▂▂▂▂▂▂▂▂▂▂▂▂▂
-    default     ▁▁▁▁▁▂▂▂▂▂▃▂▃▃▂▂▃▂▃▃▂▃▃▂▃▂▂▃▃▂▃▂▂▃▂▃▃▂▂▃▂▃▃▂▃▃▂▃▃▂▃▃▂▃▂▂▃▂▃▃▂▂▃▂
-                 .+++.++.++.++.+++++.++++.+++++.++.++.+++++.++++++++++.++.++.++.
-
-    A full bar is 61.0 MiB, or an allocation rate of 953.7 MiB/s.
-    Under each heap:  . collecting   + the program assists   ! the program is stalled
-
-    """
-  expect_report(
-    "100ms,100MB,a\n",
-    "a,100,10ms\n",
-    "--scan 1GB --ceiling 64MB --try default",
-    expected,
-  )
-}
-
-test "the caution goes by exact bytes, wherever the step is and whatever the verdict"
-    with scenarios {
-  (step, shortfall, ceiling) = (each(20, 1 << 20, 1 << 52), each(0, 1), each("1", "64PiB"))
-  spike = "1ms,{step},cache\n"
-  rest = "200ms,{step * 9 - shortfall},cache\n"
-  with_tool(() => {
-    write_file("trace", "duration,bytes,kind\n" + each(spike + rest, rest + spike))
-    report = run_command("trace lifetimes --scan 1 --ceiling {ceiling}").stdout
-    expect report.contains("\nCaution  one step allocates up to {units.size_text(step)}, ")
-      == (shortfall > 0)
-  })
-}
-
 test "a timer is refused unless it's whole milliseconds, and at least one" with scenarios {
   with_tool(() => {
     for period in ["0", "0s", "999us", "1500us", "1.5ms"] {
@@ -223,191 +90,6 @@ test "a timer is refused unless it's whole milliseconds, and at least one" with 
         "--every has to be a length of time, such as 250ms, 30s or 1h30m (see --help)"
       )
     }
-  })
-}
-
-test "a stall of one step shows in the chart of a long trace" with scenarios {
-  with_tool(() => {
-    write_file("trace", trace_csv + "6395ms,0,\n")
-    report = run_command("{small} --try unaided").stdout
-    expect report.contains("\nunaided     █{"▄".repeat(63)}\n            !\n")
-  })
-}
-
-test "a trace that allocates nothing loses nothing" with scenarios {
-  with_tool(() => {
-    write_file("trace", "duration,bytes,kind\n1ms,0,\n")
-    report = run_command(small).stdout
-    expect last_cell(report, "Least lost time") == "all alike"
-    expect report.contains("\nallocation\nlive data\ndefault\n")
-  })
-}
-
-test "each collection is listed with the runway that it had and needed" with scenarios {
-  expected = """
-    default: growth=100,trigger=70,gain=50,margin=20,assist=50
-
-      Start   Live   Heap    Goal  Runway  Needed  Assisted  Stalled  Freed  Timing
-    0.002 s  400 B  700 B  1000 B   300 B   600 B    1.0 ms        0  300 B  late
-    0.004 s  400 B  700 B  1000 B   300 B   600 B    167 us        0    0 B  late so far
-
-    Time   1.3 ms lost: 100 us paused, 1.2 ms assisting, 0 stalled
-    Bytes  1,150 allocated = 550 live + 300 unreclaimed + 300 freed
-    Burst  0.000 s to 0.001 s: not recovered when the trace ended
-
-    unaided: growth=100,trigger=70,gain=50,margin=20,assist=0
-
-      Start   Live   Heap    Goal  Runway  Needed  Assisted  Stalled  Freed  Timing
-    0.002 s  400 B  700 B  1000 B   300 B   600 B         0   2.0 ms  300 B  LATE, STALLED
-
-    Time   2.1 ms lost: 50 us paused, 0 assisting, 2.0 ms stalled
-    Bytes  1,150 allocated = 550 live + 300 unreclaimed + 300 freed
-    Burst  0.000 s to 0.001 s: not recovered when the trace ended
-
-    """
-  with_tool(() => {
-    expect run_command("{small} --try default --try unaided --view collections")
-      == CommandResult { stdout: expected }
-
-    write_file("trace", calm_after_burst)
-    calm = run_command("{small} --try gain=0 --view collections").stdout
-    expect calm.contains("  on time\n") and calm.ends_with(": recovered at once\n")
-
-    roomy = run_command("trace lifetimes --scan 1 --ceiling 1GB --view collections").stdout
-    expect roomy.contains("No collection was needed.")
-  })
-}
-
-test "each step is printed as CSV" with scenarios {
-  expected = """
-    setting,step,clock_us,allocated,live,unreclaimed,freed,heap,trigger,goal,collecting,paused_us,assisted_us,stalled_us
-    default,0,1000,400,400,0,0,400,700,1000,0,0,0,0
-    default,1,2000,700,700,0,0,700,700,1000,0,0,0,0
-    default,2,3217,850,550,300,0,850,700,1000,1,50,167,0
-    default,3,5050,1000,550,150,300,1000,610,1000,0,0,833,0
-    default,4,6267,1150,550,300,300,850,610,1000,1,50,167,0
-    "gain=0,assist=0",0,1000,400,400,0,0,400,700,1000,0,0,0,0
-    "gain=0,assist=0",1,2000,700,700,0,0,700,700,1000,0,0,0,0
-    "gain=0,assist=0",2,3050,850,550,300,0,850,700,1000,1,50,0,0
-    "gain=0,assist=0",3,4050,1000,550,450,0,1000,700,1000,1,0,0,0
-    "gain=0,assist=0",4,7050,1150,550,300,300,850,820,1000,0,0,0,2000
-
-    """
-  with_tool(() => {
-    expect run_command("{small} --try default --try gain=0,assist=0 --view steps")
-      == CommandResult { stdout: expected }
-  })
-}
-
-test "every preset is compared if no setting is named" with scenarios {
-  with_tool(() => {
-    report = run_command(small).stdout
-    expect setting.presets.all(preset => report.contains("\n{preset.name} "))
-  })
-}
-
-test "no tuning can help when live data alone exceeds the ceiling" with scenarios {
-  expected = """
-    Trace    0.005 s of work, 1.1 KiB allocated, at most 700 B live
-    Machine  699 B ceiling, scans 97.7 KiB/s, pauses 100 us for each collection
-    Bursts   0.000 s to 0.001 s
-    Caution  one step allocates up to 400 B, so live data and scans may be off by that much
-
-    No tuning can help: live data alone exceeds the ceiling at 0.001 s.
-    It peaks at 700 bytes, and the ceiling is 699.
-    Raise the ceiling, or have the program keep less.
-
-                0 0.005 s
-    allocation  █▆▃▃▃
-    live data   ▅█▇▇▇
-
-    A full bar is 700 B, or an allocation rate of 390.6 KiB/s.
-
-    """
-  with_tool(() => {
-    view = each("", " --view collections", " --view steps")
-    expect run_command("trace lifetimes --scan 100kB --ceiling 699{view}")
-      == CommandResult { exit_code: 1, stdout: expected }
-
-    fitting = run_command("trace lifetimes --scan 100kB --ceiling 700")
-    expect fitting.exit_code == 0 and not fitting.stdout.contains("No tuning")
-  })
-}
-
-test "a kind's percent may have an exponent" with scenarios {
-  expected = """
-    default: growth=100,trigger=70,gain=50,margin=20,assist=50
-
-    No collection was needed.
-
-    Time   0 lost: 0 paused, 0 assisting, 0 stalled
-    Bytes  2,000,000 allocated = 75,000 live + 1,925,000 unreclaimed + 0 freed
-
-    """
-  expect_report(
-    "1s,1000000,a\n1s,1000000,b\n",
-    "a,2.5e0,forever\na,9.750000e+01,20ms\nb,1e2,50ms\n",
-    "--scan 1MiB --ceiling 16MiB --try default --view collections",
-    expected,
-  )
-}
-
-test "a size's fraction of a byte is dropped, in the trace and in options" with scenarios {
-  expected = """
-    default: growth=100,trigger=70,gain=50,margin=20,assist=50
-
-      Start  Live  Heap  Goal  Runway  Needed  Assisted  Stalled  Freed  Timing
-    3.999 s   2 B   2 B   3 B     1 B     1 B         0        0    0 B  on time
-
-    Time   100 us lost: 100 us paused, 0 assisting, 0 stalled
-    Bytes  3 allocated = 3 live + 0 unreclaimed + 0 freed
-
-    """
-  expect_report(
-    "1s,0.0009KiB,\n1s,1.5B,a\n1s,0.5B,a\n1s,2.999B,a\n",
-    "a,100,forever\n",
-    "--scan 1MiB --ceiling 3.9B --try default --burst 1000.5B --view collections",
-    expected,
-  )
-}
-
-test "a size that drops to 0 is treated like 0" with scenarios {
-  option = each(
-    "--scan 1 --ceiling ",
-    "--ceiling 1000 --scan ",
-    "--scan 1 --ceiling 1000 --burst ",
-    "--scan 1 --ceiling 1000 --budget memory=",
-  )
-  with_tool(() => {
-    expect run_command("trace lifetimes {option}{each("0.5B", "0.0009KiB")}")
-      == run_command("trace lifetimes {option}0")
-  })
-}
-
-test "a leak of less than a byte in each row still adds up" with scenarios {
-  with_tool(() => {
-    write_file("lifetimes", "kind,percent,lifetime\na,99,1ms\na,1,forever\n")
-    write_file("trace", "duration,bytes,kind\n" + "1ms,48,a\n".repeat(1000))
-    result = run_command("trace lifetimes --scan 1MB --ceiling 300")
-
-    // The first 999 rows leak 479.52 bytes, and all of the last one is live.
-    expect result.exit_code == 1 and result.stdout.contains("It peaks at 528 bytes")
-  })
-}
-
-test "a row of less than a byte a step is still allocated evenly" with scenarios {
-  with_tool(() => {
-    write_file("lifetimes", "kind,percent,lifetime\nslow,100,500ms\nbig,100,1s\n")
-
-    // At half a byte a step, 250 bytes are live at a time.
-    write_file("trace", "duration,bytes,kind\n2s,1000,slow\n")
-    fitting = run_command("trace lifetimes --scan 1MB --ceiling 300")
-    expect fitting.exit_code == 0 and fitting.stdout.contains("at most 250 B live")
-
-    // They're there before the big object has gone.
-    write_file("trace", "duration,bytes,kind\n1ms,800,big\n2s,1000,slow\n")
-    hopeless = run_command("trace lifetimes --scan 1MB --ceiling 1000")
-    expect hopeless.exit_code == 1 and hopeless.stdout.contains("It peaks at 1,050 bytes")
   })
 }
 
@@ -661,13 +343,5 @@ test "a machine that can't run anything is refused" with scenarios {
     expect run_command("trace lifetimes --scan 1 --ceiling 1 --pause=-1s") == refused_with(
       "--pause has to be a length of time, such as 250ms, 30s or 1h30m (see --help)"
     )
-  })
-}
-
-test "a reader that goes away ends the tool with 141" with scenarios {
-  with_tool(() => {
-    process = start_command(small)
-    process.close_output()
-    expect process.wait_for_exit(1m) == 141
   })
 }
