@@ -27,7 +27,7 @@ type Window = Duration
 type Period = Duration
   where it >= 1ms and it.micros() % 1000 == 0, "must be whole milliseconds, and at least 1ms"
 
-type View = summary | collections | steps
+pub type View = summary | collections | steps
 
 // Compares settings of a concurrent garbage collector on a trace of allocations.
 //
