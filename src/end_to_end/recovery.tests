@@ -250,3 +250,81 @@ test "a program can recover from a later burst and not from an earlier one" with
     )
   })
 }
+
+test "settings that recover from the most bursts win, and yet miss a limit on recovery"
+    with scenarios {
+  expected = """
+    Trace    0.390 s of work, 59.0 MiB allocated, at most 5.0 MiB live
+    Machine  24.0 MiB ceiling, scans 500.0 MiB/s, pauses 100 us for each collection
+    Bursts   0.100 s to 0.110 s, 0.170 s to 0.180 s, 0.240 s to 0.250 s and 2 more
+
+    Setting          Peak memory       Lost time  Stalled  Longest pause      Late     Recovery
+    default              9.0 MiB  20.9 ms (5.1%)        0         1.0 ms  13 of 25  only 4 of 5
+    fixed                9.1 MiB  39.7 ms (9.2%)        0         1.1 ms  16 of 16        never
+    default,gain=50      9.0 MiB  20.9 ms (5.1%)        0         1.0 ms  13 of 25  only 4 of 5
+
+    Least memory      default and default,gain=50
+    Least lost time   default and default,gain=50
+    Fastest recovery  default and default,gain=50
+
+    Setting          Delay in 100 ms  Scanning  Misses
+    default                   9.1 ms     54.2%  recovery
+    fixed                    13.3 ms     34.4%  recovery
+    default,gain=50           9.1 ms     54.2%  recovery
+
+    No setting tried meets the budget.
+
+                     0                                                        0.390 s
+    allocation       ▂▂▂▂▂▂▂▂▂▂▂▂▂▂▂▂██▂▂▂▂▂▂▂▂▂███▂▂▂▂▂▂▂▂▂██▂▂▂▂▂▂▂▂▂███▂▂▂▂▂▂▂▂▂██
+    live data        ▁▁▁▁▂▂▂▂▂▂▂▂▂▂▂▂▂▂▂▂▂▂▂▂▂▂▂▂▂▂▂▂▂▂▂▂▂▂▂▂▂▂▂▂▂▂▂▂▂▂▂▂▂▂▂▂▂▂▂▂▂▂▂▂
+    default          ▁▁▁▁▂▂▂▂▂▂▃▃▃▃▂▃▃▃▃▃▃▃▃▂▃▃▃▃▃▃▃▃▂▃▃▂▃▃▃▃▃▃▃▃▃▃▃▂▃▃▃▃▃▃▃▂▃▃▃▂▃▃▃▃
+                         .. .+   ..  ++.. ..  .. ++.. ..  ..++... ..  .+++.. ...  .++
+    fixed            ▁▁▁▁▂▂▂▂▂▃▃▃▂▂▃▃▃▄▃▃▃▃▃▂▂▃▃▃▄▄▃▃▃▃▃▂▃▃▃▄▄▃▃▃▃▃▂▂▃▃▃▄▄▃▃▃▃▃▂▃▃▃▄▄
+                          .+    +    ++    +    +++   ++    ++    +    +++   ++    ++
+    default,gain=50  ▁▁▁▁▂▂▂▂▂▂▃▃▃▃▂▃▃▃▃▃▃▃▃▂▃▃▃▃▃▃▃▃▂▃▃▂▃▃▃▃▃▃▃▃▃▃▃▂▃▃▃▃▃▃▃▂▃▃▃▂▃▃▃▃
+                         .. .+   ..  ++.. ..  .. ++.. ..  ..++... ..  .+++.. ...  .++
+
+    A full bar is 24.0 MiB, or an allocation rate of 500.0 MiB/s.
+    Under each heap:  . collecting   + the program assists   ! the program is stalled
+
+    """
+  expect_report(
+    "40ms,4MiB,cache\n" + "60ms,6MiB,temp\n10ms,5MiB,temp\n".repeat(5),
+    "cache,100,forever\ntemp,100,2ms\n",
+    "--scan 500MiB --ceiling 24MiB --try default --try fixed --try default,gain=50 "
+      + "--budget recovery=1s",
+    expected,
+    exit_code: 4,
+  )
+}
+
+test "a later burst's late collection is charged to an earlier one, across an idle spell"
+    with scenarios {
+  expected = """
+    default: growth=100,trigger=70,gain=50,margin=20,assist=50
+
+      Start     Live     Heap     Goal   Runway     Needed  Assisted  Stalled    Freed  Timing
+    0.028 s  2.8 MiB  2.8 MiB  4.0 MiB  1.2 MiB  614.4 KiB         0        0      0 B  on time
+    0.041 s  4.5 MiB  4.5 MiB  5.6 MiB  1.1 MiB    4.5 MiB    2.7 ms        0      0 B  late
+    0.045 s  4.5 MiB  6.5 MiB  9.0 MiB  2.5 MiB    4.5 MiB    2.0 ms        0  2.0 MiB  late
+    0.050 s  4.5 MiB  7.0 MiB  9.0 MiB  2.0 MiB        0 B         0        0  2.5 MiB  on time
+    2.055 s  4.5 MiB  7.0 MiB  9.0 MiB  2.0 MiB    4.5 MiB    2.5 ms        0  2.5 MiB  late
+    2.059 s  4.5 MiB  6.5 MiB  9.0 MiB  2.5 MiB    1.3 MiB         0        0  2.0 MiB  on time
+    2.076 s  4.1 MiB  6.6 MiB  9.0 MiB  2.4 MiB  921.6 KiB         0        0  2.5 MiB  on time
+    2.100 s  4.1 MiB  6.5 MiB  8.2 MiB  1.7 MiB  921.6 KiB         0        0  2.4 MiB  on time
+    2.127 s  4.1 MiB  6.8 MiB  8.2 MiB  1.4 MiB  921.6 KiB         0        0  2.7 MiB  on time
+    2.155 s  4.1 MiB  6.9 MiB  8.2 MiB  1.3 MiB  921.6 KiB         0        0      0 B  on time so far
+
+    Time   8.2 ms lost: 1.0 ms paused, 7.2 ms assisting, 0 stalled
+    Bytes  25,165,824 allocated = 4,404,020 live + 3,355,443 unreclaimed + 17,406,361 freed
+    Burst  0.040 s to 0.050 s: recovered 2011.7 ms later
+    Burst  2.050 s to 2.060 s: recovered at once
+
+    """
+  expect_report(
+    "40ms,4MiB,cache\n10ms,5MiB,temp\n2s,0,\n10ms,5MiB,temp\n100ms,10MiB,temp\n",
+    "cache,100,forever\ntemp,100,2ms\n",
+    "--scan 500MiB --ceiling 24MiB --try default --burst 300MiB --view collections",
+    expected,
+  )
+}

@@ -84,3 +84,19 @@ test "a timer is refused unless it's whole milliseconds, and at least one" with 
     }
   })
 }
+
+test "a kind whose percents don't add up to 100 is refused, with their sum" with scenarios {
+  with_tool(() => {
+    write_file("trace", "duration,bytes,kind\n1s,1MiB,temp\n")
+    write_file("lifetimes", "kind,percent,lifetime\ntemp,60,2ms\ntemp,39.5,1s\n")
+    expect run_command("trace lifetimes --scan 500MiB --ceiling 24MiB")
+      == refused_with(`lifetimes: the percents of "temp" add up to 99.5, and not 100`)
+  })
+}
+
+test "a limit is refused if another --budget has it too, among others" with scenarios {
+  with_tool(() => {
+    expect run_command("{small} --budget lost=2 --budget delay=5ms,lost=2")
+      == refused_with("--budget: lost is given twice")
+  })
+}

@@ -398,3 +398,37 @@ test "a ceiling of 64 PiB is tried, and none above it" with scenarios {
     expect advice_on_ceiling(most, most - 1) == "No other ceiling tried helps."
   })
 }
+
+test "a preset can be the choice at a memory limit that the live data just fits in" with scenarios {
+  expected = """
+    Trace    0.460 s of work, 54.0 MiB allocated, at most 5.0 MiB live
+    Machine  24.0 MiB ceiling, scans 500.0 MiB/s, pauses 100 us for each collection
+    Bursts   0.140 s to 0.160 s
+
+    Setting  Peak memory       Lost time  Stalled  Longest pause     Late  Recovery
+    default      9.0 MiB  12.2 ms (2.6%)        0         1.0 ms  6 of 20    3.0 ms
+
+    Setting  Delay in 100 ms  Scanning  Misses
+    default          10.5 ms     35.8%  memory
+
+    No setting tried meets the budget.
+    With --ceiling 5242880 (5.0 MiB), choose eager
+
+                0                                                        0.460 s
+    allocation  ▂▂▂▂▂▂▂▂▂▂▂▂▂▂▂▂▂▂▂████▂▂▂▂▂▂▂▂▂▂▂▂▂▂▂▂▂▂▂▂▂▂▂▂▂▂▂▂▂▂▂▂▂▂▂▂▂▂▂▂▂
+    live data   ▁▁▁▁▂▂▂▂▂▂▂▂▂▂▂▂▂▂▂▂▂▂▂▂▂▂▂▂▂▂▂▂▂▂▂▂▂▂▂▂▂▂▂▂▂▂▂▂▂▂▂▂▂▂▂▂▂▂▂▂▂▂▂▂
+    default     ▁▁▁▁▂▂▂▂▂▃▃▃▂▃▃▃▃▃▃▃▃▃▃▃▂▃▃▃▃▃▂▃▃▃▃▃▃▃▃▃▃▃▃▃▃▃▃▃▃▃▂▃▃▃▂▃▃▃▂▃▃▃▃▃
+                   .. .+  ..  ...  ++++. .. ..  ..  ..  ..  ..  ..  ..  ..  ...
+
+    A full bar is 24.0 MiB, or an allocation rate of 500.0 MiB/s.
+    Under each heap:  . collecting   + the program assists   ! the program is stalled
+
+    """
+  expect_report(
+    "40ms,4MiB,cache\n100ms,10MiB,temp\n20ms,10MiB,temp\n300ms,30MiB,temp\n",
+    "cache,100,forever\ntemp,100,2ms\n",
+    "--scan 500MiB --ceiling 24MiB --try default --budget memory=5MiB --search",
+    expected,
+    exit_code: 4,
+  )
+}

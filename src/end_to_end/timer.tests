@@ -218,3 +218,23 @@ test "a timer that's longer than the trace only adds its line" with scenarios {
     expect run_command("{small} --every {period}") == CommandResult { stdout }
   })
 }
+
+test "a multiple of the timer is skipped while a collection runs, and not put off" with scenarios {
+  expected = """
+    default: growth=100,trigger=70,gain=50,margin=20,assist=50
+
+      Start     Live     Heap     Goal   Runway  Needed  Assisted  Stalled  Freed  Timing
+    0.020 s  2.0 MiB  2.0 MiB  4.0 MiB  2.0 MiB     0 B         0        0    0 B  on time (timer)
+    0.060 s  2.0 MiB  2.0 MiB  4.0 MiB  2.0 MiB     0 B         0        0    0 B  on time (timer)
+
+    Time   200 us lost: 200 us paused, 0 assisting, 0 stalled
+    Bytes  2,097,152 allocated = 2,097,152 live + 0 unreclaimed + 0 freed
+
+    """
+  expect_report(
+    "10ms,2MiB,cache\n90ms,0,\n",
+    "cache,100,forever\ntemp,100,2ms\n",
+    "--scan 80MiB --ceiling 16MiB --try default --burst 500MiB --every 20ms --view collections",
+    expected,
+  )
+}

@@ -1,6 +1,6 @@
 // What each view prints, and what they all print if no tuning can help.
 import server/scenarios { CommandResult, run_command, start_command, write_file }
-import ../main { last_cell, small, trace_csv, with_tool }
+import ../main { expect_report, last_cell, small, trace_csv, with_tool }
 import ../setting
 import ./inputs { calm_after_burst }
 
@@ -150,4 +150,51 @@ test "a reader that goes away ends the tool with 141" with scenarios {
     process.close_output()
     expect process.wait_for_exit(1m) == 141
   })
+}
+
+test "a step that stalls for two collections is one row, even if the budget is missed"
+    with scenarios {
+  expected = """
+    setting,step,clock_us,allocated,live,unreclaimed,freed,heap,trigger,goal,collecting,paused_us,assisted_us,stalled_us
+    "unaided,gain=0",0,1000,400,400,0,0,400,700,1000,0,0,0,0
+    "unaided,gain=0",1,2000,700,700,0,0,700,700,1000,0,0,0,0
+    "unaided,gain=0",2,3050,800,500,300,0,800,700,1000,1,50,0,0
+    "unaided,gain=0",3,11100,1400,1000,0,400,1000,820,1000,0,50,0,7000
+    "unaided,gain=0",4,12150,1400,400,600,400,1000,820,1000,1,50,0,0
+
+    """
+  expect_report(
+    "1ms,400,cache\n1ms,300,brief\n1ms,100,brief\n1ms,600,brief\n1ms,0,\n",
+    "cache,100,forever\nbrief,100,1ms\n",
+    "--scan 100kB --ceiling 1000 --pause 50us --try unaided,gain=0 --budget lost=1 --view steps",
+    expected,
+    exit_code: 4,
+  )
+}
+
+test "the steps view prints the summary if the live data is one byte over the ceiling"
+    with scenarios {
+  expected = """
+    Trace    0.460 s of work, 54.0 MiB allocated, at most 5.0 MiB live
+    Machine  5.0 MiB ceiling, scans 500.0 MiB/s, pauses 100 us for each collection
+    Bursts   0.140 s to 0.160 s
+
+    No tuning can help: live data alone exceeds the ceiling at 0.141 s.
+    It peaks at 5,242,880 bytes, and the ceiling is 5,242,879.
+    Raise the ceiling, or have the program keep less.
+
+                0                                                        0.460 s
+    allocation  ▂▂▂▂▂▂▂▂▂▂▂▂▂▂▂▂▂▂▂████▂▂▂▂▂▂▂▂▂▂▂▂▂▂▂▂▂▂▂▂▂▂▂▂▂▂▂▂▂▂▂▂▂▂▂▂▂▂▂▂▂
+    live data   ▂▃▄▅▆▇▇▇▇▇▇▇▇▇▇▇▇▇▇████▇▇▇▇▇▇▇▇▇▇▇▇▇▇▇▇▇▇▇▇▇▇▇▇▇▇▇▇▇▇▇▇▇▇▇▇▇▇▇▇▇
+
+    A full bar is 5.0 MiB, or an allocation rate of 500.0 MiB/s.
+
+    """
+  expect_report(
+    "40ms,4MiB,cache\n100ms,10MiB,temp\n20ms,10MiB,temp\n300ms,30MiB,temp\n",
+    "cache,100,forever\ntemp,100,2ms\n",
+    "--scan 500MiB --ceiling 5242879 --view steps",
+    expected,
+    exit_code: 1,
+  )
 }
