@@ -3,7 +3,8 @@ import ./budget { BadBudget }
 import ./bursts { Burst }
 import ./cases { Case }
 import ./comparison { Scenario }
-import ./lifetimes { BadInput }
+import ./input_file { BadInput }
+import ./lifetimes
 import ./model
 import ./population { StepCount }
 import ./runtime { Machine }

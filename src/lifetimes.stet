@@ -3,6 +3,7 @@ part proofs/rounding
 
 import csv
 import time
+import ./input_file { BadInput }
 import ./population { Lifetime, StepCount }
 
 pub type Percent = Decimal(4)
@@ -18,16 +19,13 @@ pub data Batch { bytes: Size, lifetime: Lifetime }
 pub type Mix { shares: List<Share> }
   claim @shares.sum(share => share.percent.units) == 1_000_000
 
-// A mistake in one of the user's files.
-pub data BadInput { message: Text }
-
 data Row { kind: Text, percent: Text, lifetime: Text }
 Row is csv.Csv
 
 // Returns the mix of each kind, by its name.
 pub fn read(text: Str) -> Map<Text, Mix> {
   var shares_by_kind = Map<Text, List<Share>>()
-  each_row<Row>(text, (line, row) => {
+  input_file.each_row<Row>(text, (line, row) => {
     percent = parse_portion(row.percent, line)
     lifetime = parse_lifetime(row.lifetime) else fail BadInput {
       message: "line {line}: lifetime: must be forever or a time of up to 292 years, as in 20ms or 36h",
@@ -48,22 +46,6 @@ pub fn read(text: Str) -> Map<Text, Mix> {
   }
 
   mixes
-}
-
-// Passes on each row of a CSV file, with its line number.
-pub fn each_row<T: csv.Csv + Owned>(text: Str, handle: fn(Size, T) fails BadInput) {
-  {
-    var reader = csv.named_reader(text, ',')
-    while reader.next() {
-      handle(reader.line, reader.decode<T>(csv.RecordOptions { trim_cells: true }))
-    }
-  } catch failure {
-    match failure {
-      csv.ParseError(e) => fail BadInput { message: "line {e.line}: {e.kind.message()}" }
-      csv.RecordError(e) => fail BadInput { message: "line {e.line}: {e.column}: {e.message}" }
-      BadInput(e) => fail e
-    }
-  }
 }
 
 // Reads a percent as a budget does. The csv package would refuse one such as 1e2.

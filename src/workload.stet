@@ -1,7 +1,8 @@
 // What the program allocates, and when, read from a CSV trace.
 import csv
 import time
-import ./lifetimes { BadInput, Batch, Divider, Mix }
+import ./input_file { BadInput }
+import ./lifetimes { Batch, Divider, Mix }
 import ./population { StepCount }
 import ./units { ByteSize }
 
@@ -24,7 +25,7 @@ Row is csv.Csv
 pub fn read(text: Str, mixes: Map<Text, Mix>) -> Workload {
   var workload = Workload {}
   var kinds = Map.of_pairs(mixes.map((kind, mix) => (kind, Divider.new(mix))))
-  lifetimes.each_row<Row>(text, (line, row) => {
+  input_file.each_row<Row>(text, (line, row) => {
     invariant divided_bytes(kinds) == workload.bytes
 
     workload.add_row(row, edit kinds) catch e {
