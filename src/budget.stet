@@ -1,9 +1,8 @@
 // What a user can afford, written as in lost=2%,delay=40ms, and which setting to choose for it.
 import cli
-import ./lifetimes { Percent }
 import ./population { StepCount }
 import ./setting { Setting }
-import ./units { ByteSize, Micros }
+import ./units { ByteSize, Micros, Percent, hundred_percent }
 
 const size_form = "a size such as 4096, 500kB or 64MiB, up to 64PiB"
 const percent_form = "a percentage from 0 up, with at most four decimal places, such as 2.5%"
@@ -31,7 +30,7 @@ pub data Budget {
 pub data Ratio { time: Micros, whole: Micros } where time >= 0 and whole > 0
 
 spec fn Ratio.is_within(self, limit: Percent) -> Bool {
-  @time * 100 * 10_000 <= limit.units * @whole
+  @time * hundred_percent.units <= limit.units * @whole
 }
 
 // A limit is a whole number of millionths, so rounding up to one doesn't change the answer. It
@@ -39,7 +38,8 @@ spec fn Ratio.is_within(self, limit: Percent) -> Bool {
 fn Ratio.exceeds(self, limit: Percent) -> Bool {
   claim result == not @is_within(limit)
 
-  millionths = @time.mul_div(1_000_000, @whole, :ceiling) else panic("a ratio's millionths fit")
+  millionths =
+    @time.mul_div(hundred_percent.units, @whole, :ceiling) else panic("a ratio's millionths fit")
   millionths > limit.units
 }
 

@@ -5,8 +5,8 @@ import csv
 import time
 import ./input_file { BadInput }
 import ./population { Lifetime, StepCount }
+import ./units { Percent, hundred_percent }
 
-pub type Percent = Decimal(4)
 pub type Portion = Percent where 0 <= it <= 100
 
 // The part of a kind's bytes that has one lifetime.
@@ -17,7 +17,7 @@ pub data Batch { bytes: Size, lifetime: Lifetime }
 
 // All the shares of one kind.
 pub type Mix { shares: List<Share> }
-  claim @shares.sum(share => share.percent.units) == 1_000_000
+  claim @shares.sum(share => share.percent.units) == hundred_percent.units
 
 data Row { kind: Text, percent: Text, lifetime: Text }
 Row is csv.Csv
@@ -37,7 +37,7 @@ pub fn read(text: Str) -> Map<Text, Mix> {
   var mixes = Map<Text, Mix>()
   for kind, shares in shares_by_kind {
     total = shares.sum(share => share.percent.units)
-    if total != 1_000_000 {
+    if total != hundred_percent.units {
       shown = Percent.units(total).text().without_trailing_zeros()
       fail BadInput { message: "the percents of \"{kind}\" add up to {shown}, and not 100" }
     }
@@ -76,10 +76,15 @@ fn parse_lifetime(text: Str) -> Lifetime? {
   :steps(StepCount(max(length.ns.ceil_div(1_000_000), 1)))
 }
 
+// Bytes times a percent's units are millionths of a byte, so errors of rounding are counted in
+// those.
+const one_byte = hundred_percent.units
+const half_byte = one_byte / 2
+
 // The batch has the share's lifetime, and its percent of the bytes to within so many half bytes.
 spec fn Share.is_given(self, batch: Batch, bytes: Int, halves: Int) -> Bool {
-  error = batch.bytes * 1_000_000 - bytes * @percent.units
-  batch.lifetime == @lifetime and -halves * 500_000 <= error <= halves * 500_000
+  error = batch.bytes * one_byte - bytes * @percent.units
+  batch.lifetime == @lifetime and -halves * half_byte <= error <= halves * half_byte
 }
 
 // Each share above 0% has its own batch, in order. Rounding adds at most half a byte for each.
@@ -98,16 +103,16 @@ pub fn Mix.split(self, bytes: Size) -> List<Batch> {
   claim result.sum(batch => batch.bytes) == bytes
   claim @is_divided_into(result, bytes)
 
-  var batches = List<Batch>(), bytes_left = bytes, units_left = 1_000_000
+  var batches = List<Batch>(), bytes_left = bytes, units_left = hundred_percent.units
   for at, share in @shares {
-    invariant units_left == 1_000_000 - @shares[..at].sum(share => share.percent.units)
+    invariant units_left == hundred_percent.units - @shares[..at].sum(share => share.percent.units)
     invariant batches.sum(batch => batch.bytes) + bytes_left == bytes
     invariant if units_left == 0 { bytes_left == 0 }
 
     // What's left is off by at most half a byte for each batch so far.
-    invariant -batches.size * 500_000
-      <= bytes_left * 1_000_000 - bytes * units_left
-      <= batches.size * 500_000
+    invariant -batches.size * half_byte
+      <= bytes_left * one_byte - bytes * units_left
+      <= batches.size * half_byte
 
     units = share.percent.units
     if units == 0 { continue }

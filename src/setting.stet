@@ -1,15 +1,15 @@
 // The knobs of the collector's controller, and their written form, such as lean,gain=100.
 
-pub type Percent = Int where 0 <= it <= 100
+pub type WholePercent = Int where 0 <= it <= 100
 
 // Every knob is a percentage.
 pub data Setting {
   name: Text = "default",
-  growth: Size = 100,     // how far the goal is above the live data
-  trigger: Percent = 70,  // where a collection starts at first, between live data and the goal
-  gain: Percent = 50,     // how much of the trigger's error each collection corrects
-  margin: Size = 20,      // the runway to leave beyond what the last collection needed
-  assist: Percent = 50,   // the most of its time that the program gives to scanning
+  growth: Size = 100,          // how far the goal is above the live data
+  trigger: WholePercent = 70,  // where a collection starts at first, between live data and the goal
+  gain: WholePercent = 50,     // how much of the trigger's error each collection corrects
+  margin: Size = 20,           // the runway to leave beyond what the last collection needed
+  assist: WholePercent = 50,   // the most of its time that the program gives to scanning
 }
 
 pub const presets: List<Setting> = [
@@ -82,7 +82,7 @@ fn parse_any_percent(knob: Str, value: Str) -> Size {
   fail BadSetting { message: "{knob} must be a whole percentage, such as 50" }
 }
 
-fn parse_percent(knob: Str, value: Str) -> Percent {
-  Percent.of(parse_any_percent(knob, value))
+fn parse_percent(knob: Str, value: Str) -> WholePercent {
+  WholePercent.of(parse_any_percent(knob, value))
     else fail BadSetting { message: "{knob} can't be over 100" }
 }

@@ -1,4 +1,4 @@
-// Sizes and times, as people write and read them.
+// Sizes, times and percents, as people write and read them.
 import decimal
 import settings
 
@@ -7,6 +7,13 @@ pub type Micros = i128
 
 // The program runs in steps of one millisecond.
 pub const step_micros = 1000
+
+// A percent of a kind's bytes, or in a budget. Its `units` are millionths of the whole.
+pub type Percent = Decimal(4)
+pub const hundred_percent: Percent = 100
+
+// Both the code and its claims use this constant, so a slip in it would get past them.
+claim hundred_percent.units == 1_000_000
 
 pub data ByteSize { bytes: Size }
 

@@ -11,14 +11,14 @@ proof fn rounding_adds_little(
   halves: Int,
 ) {
   require 0 < units <= units_left and halves >= 0
-  require -halves * 500_000 <= left * 1_000_000 - bytes * units_left <= halves * 500_000
+  require -halves * half_byte <= left * one_byte - bytes * units_left <= halves * half_byte
   require -units_left <= 2 * (part * units_left - left * units) <= units_left
 
-  spec bound = (halves + 1) * 500_000
-  claim -bound <= part * 1_000_000 - bytes * units <= bound
-  claim -bound <= (left - part) * 1_000_000 - bytes * (units_left - units) <= bound
+  spec bound = (halves + 1) * half_byte
+  claim -bound <= part * one_byte - bytes * units <= bound
+  claim -bound <= (left - part) * one_byte - bytes * (units_left - units) <= bound
 
-  spec error = left * 1_000_000 - bytes * units_left
-  spec most = halves * 500_000
+  spec error = left * one_byte - bytes * units_left
+  spec most = halves * half_byte
   prove -most * units_left <= error * units <= most * units_left
 }
