@@ -210,9 +210,9 @@ fn find_ceiling(
 }
 
 // Each setting that's being played keeps a window of steps, and a time for every burst. So they're
-// played a few at a time, though each batch has to age the objects again. The search's
-// own settings make just six batches.
-const batch_size = 21
+// played a few at a time, though each playing of the trace has to age the objects again. The
+// search's own settings take just six playings.
+const most_played_together = 21
 
 fn try_each(scenario: Scenario, settings: [Setting], window: StepCount) -> List<Trial> {
   proved require scenario.fits()
@@ -224,9 +224,9 @@ fn try_each(scenario: Scenario, settings: [Setting], window: StepCount) -> List<
 
   var trials = List<Trial>()
   while trials.size < settings.size {
-    batch = settings[trials.size..].first_items(batch_size)
+    together = settings[trials.size..].first_items(most_played_together)
     :scored(scores) =
-      comparison.compare(scenario, batch, window).verdict else panic("the live data fits")
+      comparison.compare(scenario, together, window).verdict else panic("the live data fits")
     trials += scores.map(score => trial_of(score, scenario.bursts.size))
   }
 

@@ -18,7 +18,8 @@ pub fn collections<E>(
 ) {
   var done = 0
   while done < scores.size {
-    for finished in take finished_collections(scenario, first_batch(scores[done..], most_kept)) {
+    together = next_played_together(scores[done..], most_kept)
+    for finished in take finished_collections(scenario, together) {
       if done > 0 { print("\n") }
       print(report(scenario, scores[done], finished))
       done += 1
@@ -27,7 +28,7 @@ pub fn collections<E>(
 }
 
 // Returns as many of the scores as have at most so many collections in all, but at least one.
-fn first_batch(scores: [Score], most_kept: Size) -> [Score] {
+fn next_played_together(scores: [Score], most_kept: Size) -> [Score] {
   var kept = 0
   for at, score in scores {
     kept += score.runtime.ledger.collections_finished

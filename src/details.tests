@@ -15,9 +15,9 @@ test "collections are listed alike however few may be kept at once" (seed: u32, 
   collections(scenario, scores, bytes => printed.extend(bytes), most_kept)
   expect printed.utf8_lossy() == model_views.collections(case)
 
-  // A batch takes all the settings that fit, and only one can be over the limit.
+  // All the settings that fit are played together, and only a lone one can be over the limit.
   counts = scores.map(score => score.runtime.ledger.collections_finished)
-  size = first_batch(scores, most_kept).size
+  size = next_played_together(scores, most_kept).size
   expect size == 1 or counts[..size].sum() <= most_kept
   expect size == scores.size or counts[..size + 1].sum() > most_kept
 }
