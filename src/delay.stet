@@ -2,6 +2,8 @@
 import ./population { StepCount }
 import ./units { Micros }
 
+// A remembered list may be of any length, but a bare ProofOnly<Int> has only 64 bits. The Int in a
+// spec record has no limit, so it can hold any position in `losses`.
 spec data Position { step: Int }
 
 pub type Delay {

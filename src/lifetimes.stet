@@ -51,6 +51,8 @@ pub fn read(text: Str) -> Map<Text, Mix> {
 // Reads a percent as a budget does. The csv package would refuse one such as 1e2.
 fn parse_portion(text: Str, line: Size) -> Portion {
   percent = Percent.read(text) else {
+    // These are the csv package's own words for a bad Decimal, including those for an empty cell.
+    // So the message is the same as if that package had read the column.
     remark = if text.is_empty() { "is empty, but " } else { "" }
     fail BadInput {
       message: "line {line}: percent: {remark}must be a number with at most 4 decimal places",

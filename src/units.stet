@@ -25,22 +25,23 @@ pub ByteSize is FromText {
   misfit = "must be a size such as 4096, 500kB or 64MiB, up to 64PiB"
 
   fn read(text: Str) -> ByteSize? {
-    ByteSize { bytes: try (plain_size(text) else size_with_unit(text)) }
+    ByteSize { bytes: try (common_size(text) else unusual_size(text)) }
   }
 }
 
-// This is quick and reads most sizes. But it refuses a fraction of a B, less than a byte of any
-// unit, and more digits than fit in an Int.
-fn plain_size(text: Str) -> Size? { Size.of(try settings.SizeBase.decimal.parse_size(text)) }
+// Reads most sizes quickly, with or without a unit, such as 4096, 500kB or 1.5MiB.
+fn common_size(text: Str) -> Size? { Size.of(try settings.SizeBase.decimal.parse_size(text)) }
 
 const unit_characters = ascii_set_where(c => c is 'a'..='z' | 'A'..='Z' | ' ')
 
-// Reads any number of a unit, and drops the fraction of a byte.
-fn size_with_unit(text: Str) -> Size? {
+// Reads the sizes that common_size refuses though they have a unit: a fraction of a B (1.5B), less
+// than a byte of any unit (0.0009KiB), or more digits than fit in an Int. It drops the fraction of
+// a byte.
+fn unusual_size(text: Str) -> Size? {
   number = text.trim_end_chars(unit_characters)
   unit = text[number.size..]
   if unit.is_blank() or number.get(0) is some('+' | '-') { return none }
-  whole_bytes(try decimal.split(number), try plain_size("1{unit}"))
+  whole_bytes(try decimal.split(number), try common_size("1{unit}"))
 }
 
 fn whole_bytes(number: decimal.Written, unit: Size) -> Size? {
