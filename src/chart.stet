@@ -2,7 +2,6 @@
 // that a short stall or spike is never averaged away.
 import unicode
 import ./population { StepCount }
-import ./runtime { Machine }
 import ./simulation { Run, Simulation }
 import ./units { position_text, size_text }
 
@@ -49,24 +48,24 @@ pub fn Chart.record(edit self, now: Simulation) {
   }
 }
 
+// What a full bar stands for. No step may have had more.
+pub data Scale { born: Size, memory: Size }
+
 // Draws the program's strips, and two for each run that is named.
-pub fn Chart.draw(self, machine: Machine, run_names: [Text]) -> Text {
-  most_born = @columns.map(column => column.born).max() else panic("a chart has a column")
-  most_live = @columns.map(column => column.live).max() else panic("a chart has a column")
-  top = max(machine.ceiling, most_live)
+pub fn Chart.draw(self, scale: Scale, run_names: [Text]) -> Text {
   var rows: List<List<Text>> = [
     ["", @axis()],
-    ["allocation", @strip(column => bar(column.born, most_born))],
-    ["live data", @strip(column => bar(column.live, top))],
+    ["allocation", @strip(column => bar(column.born, scale.born))],
+    ["live data", @strip(column => bar(column.live, scale.memory))],
   ]
 
   for index, name in run_names {
-    rows.push([name, @strip(column => bar(column.runs[index].heap, top))])
+    rows.push([name, @strip(column => bar(column.runs[index].heap, scale.memory))])
     rows.push(["", @strip(column => column.runs[index].activity.mark)])
   }
 
-  var legend = "A full bar is {size_text(top)}, or an allocation rate of "
-    + "{size_text(i128(most_born) * 1000)}/s.\n"
+  var legend = "A full bar is {size_text(scale.memory)}, or an allocation rate of "
+    + "{size_text(i128(scale.born) * 1000)}/s.\n"
   if not run_names.is_empty() {
     legend += "Under each heap:  . collecting   + the program assists   ! the program is stalled\n"
   }

@@ -2,23 +2,29 @@
 import unicode
 import ./advice { Advice, Findings }
 import ./bursts { Burst }
+import ./chart { Scale }
 import ./comparison { Comparison, Scenario, Score }
 import ./runtime { Machine }
 import ./units { Micros, position_text, size_text, tenths, time_text }
 
 pub fn report(scenario: Scenario, findings: Findings) -> Text {
   comparison = findings.comparison
+  scale = Scale {
+    born: comparison.peak_born,
+    memory: max(scenario.machine.ceiling, comparison.peak_live),
+  }
+
   var sections: List<Text> = [inputs(scenario, comparison.peak_live) + caution(comparison)]
   match comparison.verdict {
     :scored(scores) => {
       sections.push(score_table(scores, scenario.bursts.size))
       if scores.size > 1 { sections.push(winners(scores, scenario.bursts.size)) }
       if findings.advice is some(advice) { sections += [budget_table(advice), choice_text(advice)] }
-      sections.push(comparison.chart.draw(scenario.machine, scores.map(score => score.name())))
+      sections.push(comparison.chart.draw(scale, scores.map(score => score.name())))
     }
     :no_tuning_helps(step) => {
       sections.push(no_tuning_helps(scenario.machine, comparison.peak_live, step))
-      sections.push(comparison.chart.draw(scenario.machine, []))
+      sections.push(comparison.chart.draw(scale, []))
     }
   }
 
