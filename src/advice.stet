@@ -92,7 +92,7 @@ pub fn study(scenario: Scenario, settings: [Setting], wanted: Budget?, search: S
   budget = wanted else return Findings { comparison: compared }
   :scored(scores) = compared.verdict else return Findings { comparison: compared }
 
-  trials = scores.map(score => trial_of(score, scenario.bursts.size))
+  trials = scores.map(trial_of)
   tried = if search is :off {
     trials
   } else {
@@ -227,33 +227,29 @@ fn try_each(scenario: Scenario, settings: [Setting], window: StepCount) -> List<
     together = settings[trials.size..].first_items(most_played_together)
     :scored(scores) =
       comparison.compare(scenario, together, window).verdict else panic("the live data fits")
-    trials += scores.map(score => trial_of(score, scenario.bursts.size))
+    trials += scores.map(trial_of)
   }
 
   trials
 }
 
-fn trial_of(score: Score, burst_count: Size) -> Trial {
+fn trial_of(score: Score) -> Trial {
+  // A budget judges the slowest recovery, and there's no such figure if any burst has none.
+  claim if result.recovery is some(slowest) {
+    (every at in 0..score.burst_count { score.recovery(at) is some(time) and time <= slowest })
+      and (slowest == 0 or any at in 0..score.burst_count { score.recovery(at) == slowest })
+  } else {
+    any at in 0..score.burst_count { score.recovery(at) is none }
+  }
+
   runtime = score.runtime
+  recoveries = score.recoveries()
   Trial {
     setting: runtime.pacer.setting,
     memory: runtime.peak,
     lost: Ratio { time: runtime.lost.total(), whole: runtime.clock },
     delay: score.delay else panic("the comparison was given a window"),
     scanning: Ratio { time: runtime.scan_time, whole: Micros(runtime.steps) * step_micros },
-    recovery: slowest_recovery(score, burst_count),
+    recovery: if recoveries.missed == 0 { recoveries.slowest } else { none },
   }
-}
-
-fn slowest_recovery(score: Score, burst_count: Size) -> Micros? {
-  claim if result is some(slowest) {
-    (every at in 0..burst_count { score.recovery(at) is some(time) and time <= slowest })
-      and (slowest == 0 or any at in 0..burst_count { score.recovery(at) == slowest })
-  } else {
-    any at in 0..burst_count { score.recovery(at) is none }
-  }
-
-  var slowest: Micros = 0
-  for at in 0..burst_count { slowest = max(slowest, try score.recovery(at)) }
-  slowest
 }

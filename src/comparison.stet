@@ -22,6 +22,7 @@ pub data Tally {
 pub data Score {
   runtime: Runtime,
   tally: Tally,
+  burst_count: Size,
   delay: Micros? = none,  // the most time lost in a window, if the comparison was given one
 }
 
@@ -29,6 +30,37 @@ pub fn Score.name(self) -> Text { @runtime.pacer.setting.name }
 
 // Returns the time to recover from the burst at this index, or none if the trace ended first.
 pub fn Score.recovery(self, at: Size) -> Micros? { @tally.recovery.time(at, @runtime.unfinished()) }
+
+// How a setting recovered from all the bursts. The table, the winners and a budget all go by this.
+pub data Recoveries {
+  count: Size = 0,      // the bursts that it recovered from
+  missed: Size = 0,     // and those that it didn't
+  slowest: Micros = 0,  // of those that it did, or 0 if there are none
+}
+
+pub fn Score.recoveries(self) -> Recoveries {
+  claim result.count + result.missed == @burst_count
+  claim result.missed == range_list(0, @burst_count).count(at => @recovery(at) is none)
+  claim (result.missed == 0) == every at in 0..@burst_count { @recovery(at) is not none }
+
+  claim every at in 0..@burst_count {
+    if @recovery(at) is some(time) { time <= result.slowest }
+  }
+
+  claim result.slowest == 0 or any at in 0..@burst_count { @recovery(at) == result.slowest }
+
+  var found = Recoveries {}
+  for at in 0..@burst_count {
+    if @recovery(at) is some(time) {
+      found.count += 1
+      found.slowest = max(found.slowest, time)
+    } else {
+      found.missed += 1
+    }
+  }
+
+  found
+}
 
 // The most that the trace ever has live, whatever the collector does.
 pub spec fn Scenario.most_live(self) -> Int { demand.most_live(@workload.phases, @workload.steps) }
@@ -71,7 +103,9 @@ pub fn compare(scenario: Scenario, settings: [Setting], window: StepCount? = non
   // Otherwise each setting gets a score, in order, for the whole trace.
   claim if result.verdict is :scored(scores) {
     scores.size == settings.size and every at, score in scores {
-      score.runtime.pacer.setting == settings[at] and scenario.was_played_by(score.runtime)
+      score.runtime.pacer.setting == settings[at]
+        and scenario.was_played_by(score.runtime)
+        and score.burst_count == scenario.bursts.size
     }
   }
 
@@ -100,6 +134,7 @@ pub fn compare(scenario: Scenario, settings: [Setting], window: StepCount? = non
     Score {
       runtime: played.runs[at].runtime,
       tally: tallies[at],
+      burst_count: scenario.bursts.size,
       delay: delays.get(at).map(measured => measured.worst),
     }
   })

@@ -3,9 +3,9 @@ import unicode
 import ./advice { Advice, Findings }
 import ./bursts { Burst }
 import ./chart { Scale }
-import ./comparison { Comparison, Scenario, Score }
+import ./comparison { Comparison, Recoveries, Scenario, Score }
 import ./runtime { Machine }
-import ./units { Micros, position_text, size_text, tenths, time_text }
+import ./units { position_text, size_text, tenths, time_text }
 
 pub fn report(scenario: Scenario, findings: Findings) -> Text {
   comparison = findings.comparison
@@ -17,8 +17,8 @@ pub fn report(scenario: Scenario, findings: Findings) -> Text {
   var sections: List<Text> = [inputs(scenario, comparison.peak_live) + caution(comparison)]
   match comparison.verdict {
     :scored(scores) => {
-      sections.push(score_table(scores, scenario.bursts.size))
-      if scores.size > 1 { sections.push(winners(scores, scenario.bursts.size)) }
+      sections.push(score_table(scores))
+      if scores.size > 1 { sections.push(winners(scores, scenario.bursts)) }
       if findings.advice is some(advice) { sections += [budget_table(advice), choice_text(advice)] }
       sections.push(comparison.chart.draw(scale, scores.map(score => score.name())))
     }
@@ -68,7 +68,7 @@ fn no_tuning_helps(machine: Machine, peak_live: Size, first_excess: Size) -> Tex
     + "Raise the ceiling, or have the program keep less.\n"
 }
 
-fn score_table(scores: [Score], burst_count: Size) -> Text {
+fn score_table(scores: [Score]) -> Text {
   var rows: List<List<Text>> = [
     ["Setting", "Peak memory", "Lost time", "Stalled", "Longest pause", "Late", "Recovery"],
   ]
@@ -83,51 +83,42 @@ fn score_table(scores: [Score], burst_count: Size) -> Text {
       time_text(runtime.lost.stalled),
       time_text(score.tally.longest_pause),
       "{runtime.late_collections()} of {runtime.ledger.collections_started}",
-      recovery_text(recoveries(score, burst_count), burst_count),
+      recovery_text(score.recoveries()),
     ])
   }
 
   unicode.format_table(rows, [:left, :right, :right, :right, :right, :right, :right])
 }
 
-// Leaves out the bursts that the setting didn't recover from.
-fn recoveries(score: Score, burst_count: Size) -> List<Micros> {
-  var times = List<Micros>()
-  for at in 0..burst_count {
-    if score.recovery(at) is some(time) { times.push(time) }
-  }
-
-  times
-}
-
 // Gives the slowest recovery, or else from how many of the bursts there was one.
-fn recovery_text(times: [Micros], burst_count: Size) -> Text {
-  if burst_count == 0 { return "-" }
-  slowest = times.max() else return "never"
-  if times.size < burst_count { "only {times.size} of {burst_count}" } else { time_text(slowest) }
+fn recovery_text(recoveries: Recoveries) -> Text {
+  match (recoveries.count, recoveries.missed) {
+    (0, 0) => "-"
+    (0, _) => "never"
+    (_, 0) => time_text(recoveries.slowest)
+    (count, missed) => "only {count} of {count + missed}"
+  }
 }
 
-fn winners(scores: [Score], burst_count: Size) -> Text {
+fn winners(scores: [Score], bursts: [Burst]) -> Text {
   var rows: List<List<Text>> = [
     ["Least memory", lowest(scores, score => score.runtime.peak)],
     ["Least lost time", lowest(scores, score => score.runtime.lost.total())],
   ]
 
-  if burst_count > 0 {
-    rows.push(["Fastest recovery", fastest_recovery(scores, burst_count)])
-  }
+  if not bursts.is_empty() { rows.push(["Fastest recovery", fastest_recovery(scores)]) }
 
   unicode.format_table(rows, [])
 }
 
 // Recovering from more bursts comes before recovering quickly.
-fn fastest_recovery(scores: [Score], burst_count: Size) -> Text {
-  most = scores.map(score => recoveries(score, burst_count).size).max()
-    else panic("there are settings to compare")
+fn fastest_recovery(scores: [Score]) -> Text {
+  most =
+    scores.map(score => score.recoveries().count).max() else panic("there are settings to compare")
   if most == 0 { return "none recovered before the trace ended" }
   lowest(scores, score => {
-    times = recoveries(score, burst_count)
-    if times.size == most { times.max() } else { none }
+    recoveries = score.recoveries()
+    if recoveries.count == most { recoveries.slowest } else { none }
   })
 }
 
