@@ -11,10 +11,10 @@ pub type OtherCeiling = not_tried | none_helps | helps(ceiling: Size, choice: Se
 
 pub data Advice {
   budget: Budget,
-  trials: List<Trial>,  // one for each setting that's shown
+  shown: List<Trial>,  // those of the given settings, and then the choice if it's the search's
   choice: Setting?,
-  other_ceiling: OtherCeiling = :not_tried,
-  tried: ProofOnly<List<Trial>>,  // all those at the given ceiling, as the claims remember them
+  other_ceiling: OtherCeiling,
+  all_trials: ProofOnly<List<Trial>>,  // at the given ceiling, as the claims remember them
 }
 
 // There's advice if there's a budget, unless no tuning can help.
@@ -23,6 +23,7 @@ pub data Findings { comparison: Comparison, advice: Advice? = none }
 // How far to look beyond the settings that were given.
 pub type Search = off | settings | settings_and_ceilings
 
+// Compares the settings, and advises on any budget.
 pub fn study(scenario: Scenario, settings: [Setting], wanted: Budget?, search: Search) -> Findings {
   // The verdict is the trace's own, whatever the budget.
   claim result.comparison.peak_live == scenario.most_live()
@@ -55,7 +56,7 @@ pub fn study(scenario: Scenario, settings: [Setting], wanted: Budget?, search: S
   claim if result.advice is some(advice) {
     advice.budget == wanted
       and are_trials_of(
-        advice.tried,
+        advice.all_trials,
         if search is :off { settings } else { settings + setting.searched },
       )
   }
@@ -63,9 +64,9 @@ pub fn study(scenario: Scenario, settings: [Setting], wanted: Budget?, search: S
   // The choice is the best of them that meets the budget, and there's none only if none does.
   claim if result.advice is some(advice) {
     if advice.choice is some(choice) {
-      is_chosen(choice, advice.budget, advice.tried) and advice.other_ceiling is :not_tried
+      is_chosen(choice, advice.budget, advice.all_trials) and advice.other_ceiling is :not_tried
     } else {
-      advice.budget.is_met_by_none(advice.tried)
+      advice.budget.is_met_by_none(advice.all_trials)
         and (advice.other_ceiling is :not_tried) == (search is not :settings_and_ceilings)
     }
   }
@@ -73,7 +74,7 @@ pub fn study(scenario: Scenario, settings: [Setting], wanted: Budget?, search: S
   // A search never gives up on a budget without having found that every preset misses it.
   claim if search is not :off and result.advice is some(advice) and advice.choice is none {
     every preset in setting.presets {
-      any trial in advice.tried {
+      any trial in advice.all_trials {
         trial.setting == preset and not advice.budget.is_met_by(trial)
       }
     }
@@ -92,50 +93,62 @@ pub fn study(scenario: Scenario, settings: [Setting], wanted: Budget?, search: S
   budget = wanted else return Findings { comparison: compared }
   :scored(scores) = compared.verdict else return Findings { comparison: compared }
 
-  trials = scores.map(trial_of)
-  tried = if search is :off {
-    trials
+  advice = advise(scenario, settings, scores, compared.peak_live, budget, search)
+  if advice.choice is some(choice) and advice.shown.size > settings.size {
+    // A search keeps only each setting's figures, so its choice is played again for the report.
+    with_choice = comparison.compare(scenario, settings + [choice], budget.window)
+    return Findings { comparison: with_choice, advice }
+  }
+
+  Findings { comparison: compared, advice }
+}
+
+// Chooses among the settings that have been scored and any search's, or else looks for a ceiling.
+fn advise(
+  scenario: Scenario,
+  settings: [Setting],
+  scores: [Score],
+  peak_live: Size,
+  budget: Budget,
+  search: Search,
+) -> Advice {
+  proved require peak_live == scenario.most_live() and scenario.fits()
+  proved require scores.map(score => score.runtime.pacer.setting) == settings
+
+  var shown = scores.map(trial_of)
+  all_trials = if search is :off {
+    shown
   } else {
-    trials + try_each(scenario, setting.searched, budget.window)
+    shown + try_each(scenario, setting.searched, budget.window)
   }
 
-  // The presets come last.
-  prove if search is not :off {
-    every index, preset in setting.presets {
-      tried[tried.size - setting.presets.size + index].setting == preset
-    }
+  if search is not :off {
+    proof search_tries_presets(all_trials, settings)
   }
 
-  at = budget.choose(tried) else {
-    other_ceiling: OtherCeiling = if search is :settings_and_ceilings {
-      find_ceiling(scenario, compared.peak_live, settings + setting.searched, budget)
-    } else {
-      :not_tried
-    }
-
-    return Findings {
-      comparison: compared,
-      advice: Advice { budget, trials, choice: none, other_ceiling, tried: proof_only(tried) },
-    }
+  var choice: Setting? = none, other_ceiling = OtherCeiling.not_tried
+  if budget.choose(all_trials) is some(at) {
+    choice = all_trials[at].setting
+    if at >= shown.size { shown.push(all_trials[at]) }
+  } else if search is :settings_and_ceilings {
+    other_ceiling = find_ceiling(scenario, peak_live, settings + setting.searched, budget)
   }
 
-  choice = tried[at].setting
-  if at < settings.size {
-    return Findings {
-      comparison: compared,
-      advice: Advice { budget, trials, choice, tried: proof_only(tried) },
-    }
-  }
-
-  // The search's choice joins the compared settings.
-  Findings {
-    comparison: comparison.compare(scenario, settings + [choice], budget.window),
-    advice: Advice { budget, trials: trials + [tried[at]], choice, tried: proof_only(tried) },
-  }
+  Advice { budget, shown, choice, other_ceiling, all_trials: proof_only(all_trials) }
 }
 
 spec fn are_trials_of(trials: [Trial], settings: [Setting]) -> Bool {
   trials.size == settings.size and every at in 0..trials.size { trials[at].setting == settings[at] }
+}
+
+// For study's claim that a search never gives up without trying every preset. The prover has to be
+// told where they are, which is at the end.
+proof fn search_tries_presets(trials: [Trial], given: [Setting]) {
+  require are_trials_of(trials, given + setting.searched)
+
+  claim every index, preset in setting.presets {
+    trials[trials.size - setting.presets.size + index].setting == preset
+  }
 }
 
 spec fn is_chosen(choice: Setting, budget: Budget, trials: [Trial]) -> Bool {
@@ -170,12 +183,12 @@ fn find_ceiling(
   claim result is not :not_tried
 
   // Nothing changes but the ceiling.
-  claim before try_each(changed, tried, window) {
+  claim before try_each(changed, candidates, window) {
     identical(changed, Scenario {
       ..scenario,
       machine: Machine { ..scenario.machine, ceiling: changed.machine.ceiling },
     })
-      and tried == settings
+      and candidates == settings
       and window == budget.window
   }
 

@@ -134,7 +134,7 @@ fn budget_table(advice: Advice) -> Text {
   var rows: List<List<Text>> = [
     ["Setting", "Delay in {advice.budget.window} ms", "Scanning", "Misses"],
   ]
-  for trial in advice.trials {
+  for trial in advice.shown {
     misses = advice.budget.misses(trial)
     rows.push([
       trial.setting.name,
