@@ -2,6 +2,8 @@
 //
 // The collector has a core of its own. A collection scans what was live when it started, and then
 // frees what was dead at that time.
+part step_rules
+
 import ./heap { Ledger }
 import ./pacer { Pacer, Progress }
 import ./population { StepCount }
@@ -206,110 +208,30 @@ pub fn Runtime.late_collections(self) -> Size {
 pub fn Runtime.step(edit self, died: Size, born: Size) -> Tick {
   proved require @can_step(died, born)
 
-  claim @is_between_steps()
+  // step_rules.stet spells out each of these rules.
+  spec step = Step { before: old self, died, born, tick: result }
+  claim @follows_on(step)
 
-  // The collector has no effect on what is live.
-  claim @ledger.live == old @ledger.live - died + born
-  claim @ledger.allocated == old @ledger.allocated + born
-  claim @steps == old @steps + 1 and @machine == old @machine
-  claim @pacer.setting == old @pacer.setting
+  // Bytes
+  claim @accounts_for_bytes(step)
+  claim @reports_its_heap(step)
 
-  // The tick's heap is what was there and what was allocated, less what was freed before the step's
-  // work began. So it holds all the live data, and the heap hasn't grown since.
-  spec work_began = old @clock + result.lost.paused + result.lost.stalled
-  claim result.heap
-    == (old @ledger).used()
-      + born
-      - result.finished.sum(collection => if collection.ended <= work_began {
-        collection.freed
-      } else {
-        0
-      })
+  // Collections
+  claim @starts_collection_when_due(step)
+  claim @starts_collection_from_its_heap(step)
+  claim @plans_when_collection_ends(step)
+  claim @reports_its_collections(step)
 
-  claim @ledger.used() <= result.heap <= @peak
-  claim @heaps == old @heaps + [result.heap]
+  // The timer
+  claim @marks_timed_collections(step)
+  claim @learns_nothing_from_timer(step)
 
-  // The tick lists just the collections that ended in this step.
-  claim @finished == old @finished + result.finished
-
-  // One that starts in this step has to scan all that's still live.
-  claim every collection in @collections()[old @ledger.collections_started..] {
-    collection.live == old @ledger.live - died and collection.start_step == old @steps
-  }
-
-  // It finds the heap as it was, less what earlier ones have freed in this step.
-  claim every at in old @ledger.collections_started..@ledger.collections_started {
-    @collections()[at].start_heap
-      == (old @ledger).used() - @finished[old @finished.size..at].sum(earlier => earlier.freed)
-  }
-
-  // If none is running, one starts just when the trigger is passed or the step is one of the
-  // timer's.
-  spec is_past_trigger = (old @ledger).used() + born > (old @pacer).trigger
-  spec is_multiple =
-    (old @machine).timer is some(period) and old @steps >= period and old @steps % period == 0
-  claim if old @running is none {
-    (@ledger.collections_started > old @ledger.collections_started)
-      == (is_past_trigger or is_multiple)
-  }
-
-  // It's timed just if the trigger isn't passed, and it stays what it was when it started.
-  claim every collection in @collections()[old @ledger.collections_started..] {
-    collection.is_timed == (old @running is none and is_multiple and not is_past_trigger)
-  }
-
-  claim if old @running is some(running) {
-    @collections()[old @finished.size].is_timed == running.collection.is_timed
-  }
-
-  // If one is running, the timer is skipped. Another starts only if that one can't make room.
-  claim if (old @ledger).condemned is some(garbage) {
-    (@ledger.collections_started > old @ledger.collections_started)
-      == ((old @ledger).used() - garbage + born > @machine.ceiling)
-  }
-
-  // Only the end of a collection that isn't timed moves the trigger's position.
-  claim if result.finished.all(collection => collection.is_timed) {
-    @pacer.position == old @pacer.position
-  }
-
-  // The goal and the trigger change only when a collection ends.
-  claim if result.finished.last() is some(last) {
-    @pacer.is_planned_for(last.live)
-  } else {
-    @pacer == old @pacer
-  }
-
-  // The program stalls only when its allocation doesn't fit.
-  spec fits = (old @ledger).used() + born <= (old @machine).ceiling
-  claim if fits { result.lost.stalled == 0 }
-
-  // It waits for a second collection only if the first one didn't make room.
-  claim every at, collection in result.finished {
-    if collection.stalled > 0 {
-      (old @ledger).used() - result.finished[..at].sum(earlier => earlier.freed) + born
-        > @machine.ceiling
-    }
-  }
-
-  // If its allocation doesn't fit, it does stall, unless there's nothing to scan.
-  claim if not fits and (old @running is not none or died < old @ledger.live) {
-    result.lost.stalled > 0
-  }
-
-  // A stall lasts for just the rest of the scans that it waits for.
-  claim result.lost.stalled == result.finished.sum(collection => collection.stalled)
-  claim every collection in result.finished { collection.took_its_time(@machine) }
-
-  // It gives no more of its time to assists than the setting allows.
-  claim result.lost.assisted * 100 <= @pacer.setting.assist * (result.lost.assisted + step_micros)
-  claim if born == 0 { result.lost.assisted == 0 }
-
-  // The tick reports all the time that was lost, and none is ever given back.
-  claim result.lost.paused >= 0 and result.lost.assisted >= 0 and result.lost.stalled >= 0
-  claim @lost.paused == old @lost.paused + result.lost.paused
-  claim @lost.assisted == old @lost.assisted + result.lost.assisted
-  claim @lost.stalled == old @lost.stalled + result.lost.stalled
+  // Lost time
+  claim @stalls_when_out_of_room(step)
+  claim @stalls_again_only_for_room(step)
+  claim @stalls_for_rest_of_scan(step)
+  claim @assists_within_limit(step)
+  claim @reports_its_lost_time(step)
 
   lost_before = @lost
   var finished = List<Collection>()
