@@ -29,6 +29,14 @@ pub data Lost { paused: Micros = 0, assisted: Micros = 0, stalled: Micros = 0 }
 
 pub fn Lost.total(self) -> Micros { @paused + @assisted + @stalled }
 
+fn Lost.since(self, earlier: Lost) -> Lost {
+  Lost {
+    paused: @paused - earlier.paused,
+    assisted: @assisted - earlier.assisted,
+    stalled: @stalled - earlier.stalled,
+  }
+}
+
 // What one collection faced, and what it has cost so far.
 pub data Collection {
   start_step: Size,
@@ -234,8 +242,18 @@ pub fn Runtime.step(edit self, died: Size, born: Size) -> Tick {
   claim @reports_its_lost_time(step)
 
   lost_before = @lost
-  var finished = List<Collection>()
   @ledger.release(died)
+  @continue_or_start_collection(born)
+  var finished = @make_room(born)
+  @work(born)
+  heap = @ledger.used()
+  if @running is some(running) and running.scan_left <= 0 { finished.push(@finish_collection()) }
+
+  Tick { heap, lost: @lost.since(lost_before), finished }
+}
+
+// Counts the step toward the running collection, or else starts one if it's due.
+inline fn Runtime.continue_or_start_collection(edit self, born: Size) {
   if edit @running is some(running) {
     running.collection.steps += 1
     running.collection.demand += born
@@ -244,7 +262,13 @@ pub fn Runtime.step(edit self, died: Size, born: Size) -> Tick {
   } else if @machine.is_timer_due(@steps) {
     @start_collection(born, is_timed: true)
   }
+}
 
+// Stalls until the allocation fits, and returns the collections that the program waited for.
+inline fn Runtime.make_room(edit self, born: Size) -> List<Collection> {
+  proved require @has_room(born) or (@running is some(running) and running.scan_left >= 0)
+
+  var finished = List<Collection>()
   if not @has_room(born) { finished.push(@stall()) }
 
   // What died during that collection is still there, and only a new one can free it.
@@ -253,17 +277,7 @@ pub fn Runtime.step(edit self, died: Size, born: Size) -> Tick {
     finished.push(@stall())
   }
 
-  @work(born)
-  heap = @ledger.used()
-  if @running is some(running) and running.scan_left <= 0 { finished.push(@finish_collection()) }
-
-  lost = Lost {
-    paused: @lost.paused - lost_before.paused,
-    assisted: @lost.assisted - lost_before.assisted,
-    stalled: @lost.stalled - lost_before.stalled,
-  }
-
-  Tick { heap, lost, finished }
+  finished
 }
 
 fn Runtime.has_room(self, bytes: Size) -> Bool { @ledger.used() + bytes <= @machine.ceiling }
