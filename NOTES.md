@@ -57,8 +57,6 @@ These are the rules that neither SPEC.md nor README.md gives.
   allocates nothing never assists.
 - The timer skips a multiple if a collection is running as that step begins, even one that ends in
   it. The owner decided that it isn't put off, and no collection moves the later multiples either.
-- Fast rows are one burst only if they're adjacent.
-- Each burst is judged by itself, so a setting can recover from a later one and not from an earlier.
 
 ### Reports
 - Winners go by exact figures, and every setting that ties is named.
@@ -67,7 +65,6 @@ These are the rules that neither SPEC.md nor README.md gives.
 - Places in a report are in the trace's time, which is the same under every setting. Lost time,
   recovery and `clock_us` are elapsed time.
 - A collection that's still running when the trace ends is counted, and is late if it's late so far.
-- A column of the chart shows the worst of its steps.
 - In the steps view, `heap` is taken just after the step's allocation, and the other columns at the
   step's end.
 - If no tuning can help, every view prints the summary that says so.

@@ -1,11 +1,19 @@
 # gcpace
 
-Steps a program's heap and a concurrent garbage collector through a trace of allocations, and shows
-when the collector starts too late. It compares controller settings by peak memory, lost running
-time and recovery after a burst, or says that no tuning can help. Given a budget, it finds a setting
-that meets it.
+gcpace is a command that helps you tune a concurrent garbage collector. You tell it what your program
+allocates, how long its objects live, how fast the collector scans and how much memory there is. It
+plays the program a millisecond at a time, and shows when the collector starts too late and holds up
+useful work. It compares the collector's settings by peak memory, lost running time and recovery after
+a burst of allocation, or says that no tuning can help. Given a budget, it finds a setting that meets it.
 
-Build it with `stet release -o out/gcpace`, and then:
+The model's main rules are proved, such as that every byte is accounted for and live bytes are never
+freed. Reading the input and printing the report are only tested.
+[The details](#whats-proved-and-whats-tested) are near the end.
+
+## Comparing settings
+Build the command with `stet release -o out/gcpace`. Then give it a trace, a file of lifetimes, the
+bytes that the collector scans in a second and the most memory that the heap may take. This compares
+three settings on the sample files:
 
 ```
 $ out/gcpace examples/trace.csv examples/lifetimes.csv --scan 400MiB --ceiling 400MiB \
@@ -37,48 +45,77 @@ A full bar is 400.0 MiB, or an allocation rate of 1.5 GiB/s.
 Under each heap:  . collecting   + the program assists   ! the program is stalled
 ```
 
+## The two files
+Both files are CSV. Each row of the trace is a stretch of the program's running time, in whole
+milliseconds, over which it allocates one kind of object evenly. An idle row has 0 bytes, and needs no
+kind. `MB` is 1000², and `MiB` is 1024². A size with a unit loses any fraction of a byte, here or in an
+option, so `1.5B` is 1 and `0.5B` is 0.
+
+```
+duration,bytes,kind
+1s,60MiB,cache
+4s,400MiB,request
+```
+
+The lifetimes say how long each kind's bytes stay live. A kind's percents add up to 100. Each is
+written like a budget's, such as `2.5` or `9.75e+01`, but with no `%` sign.
+
+```
+kind,percent,lifetime
+cache,100,forever
+request,90,10ms
+request,10,500ms
+```
+
+## The collector and its settings
+A collection runs on a core of its own. It scans what was live when it started, at `--scan` bytes a
+second, and then frees what was dead at that time. It should end before the heap reaches a **goal**.
+It starts at a **trigger**, and the room left between the heap and the goal is its **runway**. If it
+falls behind, the program **assists** with the scan. If an allocation would pass the ceiling, the
+program **stalls** until there's room. After each collection, the controller moves the trigger
+toward the place that would have left enough runway.
+
+| Knob, in percent | Default | What it sets |
+|-|-|-|
+| `growth` | 100 | how far the goal is above the live data |
+| `trigger` | 70 | the first trigger, from the live data (0) to the goal (100) |
+| `gain` | 50 | how much of the trigger's error each collection corrects |
+| `margin` | 20 | the runway to leave beyond what the last collection needed |
+| `assist` | 50 | the most of its time that the program gives to scanning |
+
+Each `--try` gives a setting, which is a preset, changes to knobs, or both, as in `roomy,gain=100`.
+Without `--try`, all the presets are compared: `default`, `fixed` (trigger=90,gain=0), `eager`
+(trigger=30,margin=300), `lean` (growth=30), `roomy` (growth=300) and `unaided` (assist=0).
+
+## Reading the report
+The first lines sum up the trace and the machine, and list the bursts. A **burst** is an unbroken
+stretch of the trace that allocates at more than twice its median rate. **A noisy trace, or one that's
+idle for half its time, needs `--burst`** to set that rate, or else its ordinary allocation counts as
+bursts. The table then has a row for each setting:
+
+- **Peak memory** is the largest that the heap got.
+- **Lost time** is pauses, assists and stalls, and its percentage is of all the elapsed time.
+- **Stalled** is the part of that in which the program waited for room.
+- **Longest pause** is the most time lost around one millisecond of useful work.
+- **Late** counts the collections that needed an assist, caused a stall or overran their goal.
+- **Recovery** is how long the collector went on being late after a burst. The table has the slowest.
+  `never` and `only 1 of 2` mean that the trace ended first, and `-` that there were no bursts. Read
+  [its limits](#recovery) before you rely on it.
+
+The best settings by each measure come next. Last is a chart of the trace from left to right, with the
+program's allocation, its live data and each setting's heap. Each column shows the worst of its steps.
+
+## Other options, and exit codes
+- `--burst 300MiB` makes a burst whatever allocates more than that in a second.
+- `--pause 100us` is how long the program stops when a collection starts, and that's the default.
 - `--view collections` lists each collection, with the runway that it had and the runway that it
   needed, and then where the time and the bytes went.
 - `--view steps` prints every millisecond as CSV, for plotting.
-- `--pause 100us` is how long the program stops when a collection starts.
-- `--every 2s` also starts a collection on a timer.
-- `--burst 300MiB` makes a burst whatever allocates more than that in a second. Otherwise it's
-  whatever allocates at more than twice the trace's median rate.
+- `--budget`, `--window`, `--search` and `--every` are described in the next two sections.
 
-It exits with 0 after a comparison, 1 if no tuning can help, 2 for bad input, 3 if output was
-lost, 4 if no setting tried meets the budget, and 141 if its reader closed the pipe.
-
-## Time and memory
-Large input is neither refused nor stepped more coarsely, so a year's trace takes hours at the least.
-Time grows with the trace's length, and with the lifetimes, since each of them is aged in every step.
-
-Let **A** be the number of lifetimes that a row's kind has, divided by 50. If kinds differ, take the
-average over the trace's time. Let **S** be the number of settings, which is 6 without `--try`. To
-within a factor of two, each hour of the trace takes this many seconds on one core of a recent server:
-
-| Run | Seconds for each hour | Six settings, 2 lifetimes | 100 | 1,000 |
-|-|-|-:|-:|-:|
-| the summary | A + 0.1 S | 0.6 | 2.6 | 21 |
-| `--view collections` | 2 A + 0.2 S | 1.3 | 5.2 | 41 |
-| `--view steps` | (S + 1) A + 1.5 S | 9.3 | 23 | 149 |
-| `--search` adds, for each ceiling | 7 A + 12 | 12 | 26 | 152 |
-
-A search tries one ceiling if it has a choice there, or the view isn't the summary. Otherwise it tries
-up to seven. If no tuning can help, no view or search takes longer than the summary. Some inputs need
-an adjustment:
-
-- Double A if a lifetime of over five minutes ends within the trace. Halve it if most lifetimes outlast
-  the trace, or get well under a byte in a step.
-- Each million rows add 0.3 + A seconds in all, to read them.
-- Collecting every step or two, as with `--every 1ms`, doubles the 0.1 S and a search's 12.
-- `--view collections` adds about a second for each million collections, which the summary's Late
-  column counts. Each million after the first also adds A for each hour, up to S - 1 times.
-
-Memory is about 80 bytes for each row, and 16 more for each lifetime of its kind. Add up to about 120 MB
-for each hour of the longest lifetime that ends within the trace. `--view collections` needs about 600
-bytes for each collection of the setting that has the most, and up to 200 MB more. So with `--every 1ms`
-it can take 2 GB for each hour. A search plays 21 settings at a time, and each needs up to 1 MB for a
-60s window and about 60 bytes for each burst.
+The command exits with 0 after a comparison, 1 if no tuning can help, 2 for bad input, 3 if output was
+lost, 4 if no setting tried meets the budget, and 141 if its reader closed the pipe. **The two detailed
+views, `collections` and `steps`, show a missed budget only by the exit code.**
 
 ## Finding a setting for a budget
 `--budget` says what you can afford, and `--search` looks for a setting that meets it:
@@ -191,51 +228,31 @@ A collection is **timed** if the timer starts it in a step where the trigger isn
 from its live data. But the trigger keeps its position between the live data and the goal, whatever
 the gain, since a quiet moment says nothing about the runway that a busy one needs.
 
-## The two files
-Each row of the trace is a stretch of the program's running time, in whole milliseconds, over which
-it allocates evenly. An idle row has 0 bytes, and needs no kind. `MB` is 1000², and `MiB` is 1024².
-A size with a unit loses any fraction of a byte, here or in an option, so `1.5B` is 1 and `0.5B` is 0.
+## What the figures can miss
+### Recovery
+Recovery measures the collector keeping up, and not memory. Each burst is judged by itself, so a
+setting can recover from a later one and not from an earlier.
 
-```
-duration,bytes,kind
-1s,60MiB,cache
-4s,400MiB,request
-```
+For each burst, take in order the collections that end in a step after the burst's last, including one
+that was under way when the burst ended. One that's still running when the trace ends is taken only if
+it's late so far. Go on through later bursts, and stop at the first two in a row that are on time, or
+when there are no more. The first of these that fits is the answer:
 
-The lifetimes say how long each kind's bytes stay live. A kind's percents add up to 100. Each is
-written like a budget's, such as `2.5` or `9.75e+01`, but with no `%` sign.
+1. No setting recovers from a burst that lasts to the trace's end.
+2. If none of those taken is late, or there are none, recovery is 0, or "at once".
+3. If the last one taken is late, the program has not recovered.
+4. Recovery is the elapsed time from the burst's end to the end of the last late one taken.
 
-```
-kind,percent,lifetime
-cache,100,forever
-request,90,10ms
-request,10,500ms
-```
+The figure has these limits:
 
-## The model
-A collection runs on a core of its own. It scans what was live when it started, at `--scan` bytes a
-second, and then frees what was dead at that time. It should end before the heap reaches a **goal**.
-It starts at a **trigger**, and the room left between the heap and the goal is its **runway**. If it
-falls behind, the program **assists** with the scan. If an allocation would pass the ceiling, the
-program **stalls** until there's room. After each collection, the controller moves the trigger
-toward the place that would have left enough runway.
-
-| Knob, in percent | Default | What it sets |
-|-|-|-|
-| `growth` | 100 | how far the goal is above the live data |
-| `trigger` | 70 | the first trigger, from the live data (0) to the goal (100) |
-| `gain` | 50 | how much of the trigger's error each collection corrects |
-| `margin` | 20 | the runway to leave beyond what the last collection needed |
-| `assist` | 50 | the most of its time that the program gives to scanning |
-
-Without `--try`, all the presets are compared: `default`, `fixed` (trigger=90,gain=0), `eager`
-(trigger=30,margin=300), `lean` (growth=30), `roomy` (growth=300) and `unaided` (assist=0).
-
-- **Lost time** is pauses, assists and stalls, and its percentage is of all the elapsed time.
-- **Longest pause** is the most time lost around one millisecond of useful work.
-- **Late** collections needed an assist, caused a stall or overran their goal.
-- **Recovery** is how long the collector went on being late after a burst. The table has the slowest.
-  `never` and `only 1 of 2` mean that the trace ended first.
+- Two on-time collections don't promise that no late one follows.
+- A program that never collects again after a late collection that outlasted the burst shows as not
+  recovered.
+- A recovery can be nearly all idle time, when late collections of a later burst are charged to an
+  earlier one.
+- One on-time collection at the trace's end can count as recovering. So can timed ones in an idle spell.
+- A dip of one millisecond splits a burst, and the first part's recovery then includes the rest.
+- A trace that ends in a burst meets no recovery budget, so it needs to be longer.
 
 ### The step, and the Caution line
 The model goes in steps of one millisecond, which can put it off by about a step's allocation in
@@ -258,28 +275,45 @@ Caution  one step allocates up to 976.6 KiB, so live data and scans may be off b
 most live data in the whole trace, and far less may be live elsewhere. The two detailed views don't
 print it.
 
-### Recovery
-It measures the collector keeping up, and not memory. For each burst, take in order the collections
-that end in a step after the burst's last, including one that was under way when the burst ended. One
-that's still running when the trace ends is taken only if it's late so far. Go on through later
-bursts, and stop at the first two in a row that are on time, or when there are no more. The first of
-these that fits is the answer:
+## Time and memory
+Large input is neither refused nor stepped more coarsely, so a year's trace takes hours at the least.
+Time grows with the trace's length, and with the lifetimes, since each of them is aged in every step.
 
-1. No setting recovers from a burst that lasts to the trace's end.
-2. If none of those taken is late, or there are none, recovery is 0, or "at once".
-3. If the last one taken is late, the program has not recovered.
-4. Recovery is the elapsed time from the burst's end to the end of the last late one taken.
+Let **A** be the number of lifetimes that a row's kind has, divided by 50. If kinds differ, take the
+average over the trace's time. Let **S** be the number of settings, which is 6 without `--try`. To
+within a factor of two, each hour of the trace takes this many seconds on one core of a recent server:
 
-The figure has two limits. Two on-time collections don't promise that no late one follows. And a
-program that never collects again after a late collection that outlasted the burst shows as not
-recovered.
+| Run | Seconds for each hour | Six settings, 2 lifetimes | 100 | 1,000 |
+|-|-|-:|-:|-:|
+| the summary | A + 0.1 S | 0.6 | 2.6 | 21 |
+| `--view collections` | 2 A + 0.2 S | 1.3 | 5.2 | 41 |
+| `--view steps` | (S + 1) A + 1.5 S | 9.3 | 23 | 149 |
+| `--search` adds, for each ceiling | 7 A + 12 | 12 | 26 | 152 |
+
+A search tries one ceiling if it has a choice there, or the view isn't the summary. Otherwise it tries
+up to seven. If no tuning can help, no view or search takes longer than the summary. Some inputs need
+an adjustment:
+
+- Double A if a lifetime of over five minutes ends within the trace. Halve it if most lifetimes outlast
+  the trace, or get well under a byte in a step.
+- Each million rows add 0.3 + A seconds in all, to read them.
+- Collecting every step or two, as with `--every 1ms`, doubles the 0.1 S and a search's 12.
+- `--view collections` adds about a second for each million collections, which the summary's Late
+  column counts. Each million after the first also adds A for each hour, up to S - 1 times.
+
+Memory is about 80 bytes for each row, and 16 more for each lifetime of its kind. Add up to about 120 MB
+for each hour of the longest lifetime that ends within the trace. `--view collections` needs about 600
+bytes for each collection of the setting that has the most, and up to 200 MB more. So with `--every 1ms`
+it can take 2 GB for each hour. A search plays 21 settings at a time, and each needs up to 1 MB for a
+60s window and about 60 bytes for each burst.
 
 ## What's proved, and what's tested
 The proofs hold for every trace, machine, timer and setting. They cover the model, and not reading
 the input or printing the report. In all of them, lifetimes are rounded up to whole milliseconds.
-src/demand.stet defines a trace's live data, and src/lateness.stet defines recovery.
+src/demand.stet defines a trace's live data, src/lateness.stet defines recovery, and
+src/step_rules.stet has the rules of a step.
 
-Proved:
+These are proved:
 
 - **Lifetimes.** A row's bytes get the lifetimes of its kind. Any stretch of a row gets its even share
   of each lifetime's bytes, to within a byte. However the trace is split into rows, each lifetime gets
@@ -306,7 +340,8 @@ Proved:
   just the rest of the scan. It assists no more than its setting allows.
 - **Recovery** follows rules 2 to 4 above, given when the burst ended, which collections followed it
   and which of them were late. It's 0 if none was late. One above 0 ends exactly where a late
-  collection ends, and the next collection is on time.
+  collection ends, and the next collection is on time. Given each burst's recovery, the slowest of
+  them and the number of bursts that have none are exact.
 - **A budget's figures.** The total scan time includes every collection that started. Given what
   each step lost, the delay is that of the worst window. Given each burst's recovery, the figure is the
   slowest, and there's no figure if any burst has no recovery.
@@ -319,7 +354,7 @@ Proved:
   it. A setting that the search finds at another ceiling is the choice there, and no other ceiling
   that was tried had one. If it finds nothing, no setting met the budget at any ceiling that it tried.
 
-Only tested:
+These are only tested:
 
 - Reading the files, the options, a setting's knobs and a budget. That includes taking every row once
   and in order, and matching each kind's name with its lifetimes.
@@ -328,7 +363,7 @@ Only tested:
 - Which collections are late, and so the Late column and what recovery is worked out from.
 - Finding the bursts, when each ended and which collections followed it, and that there's no recovery
   from one that lasts to the trace's end.
-- The table's slowest recovery, the longest pause and the winners.
+- The longest pause, and the winners.
 - That the figures a budget judges are those of the setting's run, and which limits it's said to miss.
   So it's also only tested that the choice meets the budget when it's run alone.
 - That a budget changes no figure.
@@ -342,9 +377,9 @@ of up to 200 steps, or 60 for a search. That model has the same rules, so it can
 collector keeps them. Live data is also compared with what exact, even rates would give, and each
 recovery with the collections of its run.
 
-Checked at run time: overflow, indexes, and a few of the code's own assumptions, such as that rounding
-never makes a lifetime's share of a row negative. A failed check would stop the command, and no proof
-rules that out. They're tested with the largest sizes that are accepted.
+Overflow, indexes and a few of the code's own assumptions are checked at run time, such as that
+rounding never makes a lifetime's share of a row negative. A failed check would stop the command, and no
+proof rules that out. They're tested with the largest sizes that are accepted.
 
 slow/time.sh checks the table of times, with short and long lifetimes, on the machine that runs it. The
 other adjustments, and the figures for memory, were measured by hand.
