@@ -283,12 +283,15 @@ Let **A** be the number of lifetimes that a row's kind has, divided by 50. If ki
 average over the trace's time. Let **S** be the number of settings, which is 6 without `--try`. To
 within a factor of two, each hour of the trace takes this many seconds on one core of a recent server:
 
-| Run | Seconds for each hour | Six settings, 2 lifetimes | 100 | 1,000 |
-|-|-|-:|-:|-:|
-| the summary | A + 0.1 S | 0.6 | 2.6 | 21 |
-| `--view collections` | 2 A + 0.2 S | 1.3 | 5.2 | 41 |
-| `--view steps` | (S + 1) A + 1.5 S | 9.3 | 23 | 149 |
-| `--search` adds, for each ceiling | 7 A + 12 | 12 | 26 | 152 |
+| Run | Seconds for each hour | Settings | 2 lifetimes | 100 | 1,000 |
+|-|-|-:|-:|-:|-:|
+| the summary | A + 0.15 + 0.07 S | 1 | 0.3 | 2.2 | 20 |
+| | | 6 | 0.6 | 2.6 | 21 |
+| `--view collections` | 2 A + 0.25 + 0.15 S | 1 | 0.5 | 4.4 | 40 |
+| | | 6 | 1.2 | 5.2 | 41 |
+| `--view steps` | (S + 1) A + 1.5 S | 1 | 1.6 | 5.5 | 42 |
+| | | 6 | 9.3 | 23 | 149 |
+| `--search` adds, for each ceiling | 7 A + 12 | any | 12 | 26 | 152 |
 
 A search tries one ceiling if it has a choice there, or the view isn't the summary. Otherwise it tries
 up to seven. If no tuning can help, no view or search takes longer than the summary. Some inputs need
@@ -297,7 +300,8 @@ an adjustment:
 - Double A if a lifetime of over five minutes ends within the trace. Halve it if most lifetimes outlast
   the trace, or get well under a byte in a step.
 - Each million rows add 0.3 + A seconds in all, to read them.
-- Collecting every step or two, as with `--every 1ms`, doubles the 0.1 S and a search's 12.
+- Collecting every step or two, as with `--every 1ms`, adds 0.1 S to the summary, and doubles a
+  search's 12.
 - `--view collections` adds about a second for each million collections, which the summary's Late
   column counts. Each million after the first also adds A for each hour, up to S - 1 times.
 

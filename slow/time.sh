@@ -12,8 +12,8 @@ failed=0
 # README.md's table, in awk.
 estimate='
   aging = lifetimes / 50 * (longest > 5 * 60000 ? 2 : 1)
-  if (view == "summary") per_hour = aging + 0.1 * settings
-  if (view == "collections") per_hour = 2 * aging + 0.2 * settings
+  if (view == "summary") per_hour = aging + 0.15 + 0.07 * settings
+  if (view == "collections") per_hour = 2 * aging + 0.25 + 0.15 * settings
   if (view == "steps") per_hour = (settings + 1) * aging + 1.5 * settings
   promised = minutes / 60 * (per_hour + ceilings * (7 * aging + 12))
 '
@@ -41,13 +41,13 @@ check() {
     took = $1 * 60 + $2 + $4 * 60 + $5
     '"$estimate"'
     is_off = took > promised * 2 || took < promised / 2
-    printf "%s %d min, %d lifetimes up to %d ms, %s, %d settings, %d ceilings: %.1f s for %.1f s\n",
+    printf "%s %d min, %d lifetimes up to %d ms, %s, %d settings, %d ceilings: %.2f s for %.2f s\n",
       is_off ? "OFF" : "ok ", minutes, lifetimes, longest, view, settings, ceilings, took, promised
     exit is_off
   }' "$folder/times" || failed=1
 }
 
-for count in 1 10 100 1000; do
+for count in 1 2 10 100 1000; do
   length=$((count < 100 ? 60 : 6))
   for shown in summary collections steps; do
     check "$length" "$count" 1000 "$shown" 1 0
