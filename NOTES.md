@@ -37,7 +37,8 @@ These are the rules that neither SPEC.md nor README.md gives.
   files loses its fraction of a nanosecond likewise. A bare 1.5 and any negative size are refused. The
   files take no days. The owner decided these.
 - A size, and a trace's total, may be up to 64 PiB. A duration or a lifetime may be up to 292 years.
-- A budget's percent may be over 100, as scanning can be.
+- A budget's percent may be over 100, as scanning can be. Its number is read like a kind's percent, so
+  `2.50000` and `25e-1` are both 2.5.
 - A budget's time is refused if it has a fraction of a microsecond, as `--pause` is.
 - A limit that's given twice is refused even with the same value, and even in another `--budget`.
 - A bad budget is refused before the files are read, so also when no tuning could help.

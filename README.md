@@ -57,8 +57,8 @@ duration,bytes,kind
 4s,400MiB,request
 ```
 
-The lifetimes say how long each kind's bytes stay live. A kind's percents add up to 100. Each is
-written like a budget's, such as `2.5` or `9.75e+01`, but with no `%` sign.
+The lifetimes say how long each kind's bytes stay live. A kind's percents add up to 100. Each has up
+to four decimal places and no `%` sign, and may be written as `2.5` or `9.75e+01`.
 
 ```
 kind,percent,lifetime
